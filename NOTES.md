@@ -1,0 +1,17 @@
+# Notes
+
+## Open questions about the spec
+- **What is a score?** SPEC.md only says that it depends on the cells under the mask. If the mask
+  were the rim alone, every point that seals would score the same. So a cup's mask is its rim and
+  the cells that the caller marks as inside it, and a score is the number of flat cells under both.
+- **Which of two equal scores comes first?** The upper one, and then the one further left. On an
+  evenly flat parcel that puts a corner first. A score can't favor the middle, since it would then
+  depend on cells outside the mask.
+
+## Rules that must always hold
+1. The arm is never offered a point where a rim cell is on a cell that isn't flat.
+2. A cup never wraps around an edge. Whatever is outside the frame counts as not flat.
+3. Every point that would seal is offered, and only once.
+4. The fast scan gives exactly the offsets, scores and order of testing each offset in turn.
+5. A point's score depends only on the cells under its mask.
+6. A better point is never ranked below a worse one.
