@@ -9,11 +9,16 @@ must only panic explicitly
 
 import u128 { U128 }
 import ./cells
+import ./cups
 import ./drawing
+
+pub type Span = cups.Span
 
 pub const row_width = cells.row_width
 
 pub type Column = cells.Column
+pub type Cup = cups.Cup
+pub type CupError = cups.CupError
 pub type DrawingError = drawing.DrawingError
 
 // Builds one row of a frame by asking whether each of its cells is flat.

@@ -1,0 +1,69 @@
+// The shape of a suction cup.
+
+import u128 { U128 }
+import ./cells
+import ./drawing { DrawingError }
+
+// A cup's rows are laid out as a frame's are. Its mask is the rim, which has to be flat for a seal
+// to hold, together with the cells inside the rim, which only add to the score.
+pub type Cup { pub readonly rim: List<U128>, pub readonly mask: List<U128> }
+  claim @rim.size == @mask.size
+
+pub type CupError = no_rim | heights_differ
+
+pub CupError is Shown {
+  fn text(self) -> Text {
+    match self {
+      :no_rim => "the cup has no rim cells"
+      :heights_differ => "the cup's rim and its inside have different numbers of rows"
+    }
+  }
+}
+
+// A round cup's size, in cells. A wider one wouldn't fit in a row.
+pub type Span = Int where 1 <= it <= cells.row_width
+
+// Makes a cup from its rim and the cells inside it. A cell that's in both is part of the rim.
+pub fn Cup.new(rim: [U128], inside: [U128]) -> Cup fails CupError {
+  claim fails == (rim.size != inside.size or every row in rim { row == u128.zero })
+  claim if succeeds {
+    result.rim == rim
+      and every row in 0..rim.size { result.mask[row] == rim[row].bit_or(inside[row]) }
+  }
+
+  if rim.size != inside.size { fail :heights_differ }
+
+  // A cup with no rim would seal everywhere, even in the air beside the frame.
+  if rim.all(row => row == u128.zero) { fail :no_rim }
+  Cup { rim, mask: List.filled_by(rim.size, row => rim[row].bit_or(inside[row])) }
+}
+
+// Reads a cup from a drawing, in which '#' is the rim, 'o' is inside it and '.' is neither.
+pub fn Cup.parse(text: Str) -> Cup fails DrawingError | CupError {
+  drawing.check(text, allowed: "#o.")
+  Cup.new(drawing.rows_with(text, '#'), drawing.rows_with(text, 'o'))
+}
+
+// Makes a round cup. If the rim is wide enough to reach the middle, the cup is all rim.
+pub fn Cup.round(diameter: Span, rim_width: Span) -> Cup {
+  inside = disc(diameter, margin: rim_width)
+  whole = disc(diameter, margin: 0)
+  rim = List.filled_by(diameter, row => whole[row].bit_and(inside[row].bit_not()))
+  Cup.new(rim, inside) catch _ { panic("a disc's outermost cells are always on its rim") }
+}
+
+// The cells of a square whose centers are at least `margin` inside the circle that fills it.
+fn disc(side: Span, margin: Size) -> List<U128> {
+  require margin <= cells.row_width
+  claim result.size == side
+
+  // Lengths are in half cells, so that every center is a whole number from the middle.
+  radius = side - 2 * margin
+  List.filled_by(side, row => cells.row_where(column => {
+    (across, down) = (2 * column + 1 - side, 2 * row + 1 - side)
+    radius > 0 and across * across + down * down <= radius * radius
+  }))
+}
+
+// The score of a point where every cell under the mask is flat.
+pub fn Cup.best_score(self) -> Int { @mask.sum(row => row.count_ones()) }
