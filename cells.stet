@@ -16,3 +16,71 @@ pub spec fn is_set(row: U128, column: Int) -> Bool {
 pub inline fn row_where(test: fn(Column) -> Bool) -> U128 {
   U128 { low: masks.bitmask_x64(k => test(k)), high: masks.bitmask_x64(k => test(k + 64)) }
 }
+
+// Returns the 128 cells that start at column `x`, which may be outside the row. Nothing wraps.
+pub inline fn window(row: U128, x: Int) -> U128 {
+  claim every column in 0..row_width { is_set(result, column) == is_set(row, x + column) }
+
+  if x >= 0 { row.shr(x) } else if x > -row_width { row.shl(-x) } else { u128.zero }
+}
+
+// Returns the cells that are set in both rows.
+pub inline fn both(a: U128, b: U128) -> U128 {
+  claim every column in 0..row_width {
+    is_set(result, column) == (is_set(a, column) and is_set(b, column))
+  }
+
+  a.bit_and(b)
+}
+
+// Whether every cell of `part` is set in `row`.
+pub inline fn has_all(row: U128, part: U128) -> Bool {
+  claim result == every column in 0..row_width {
+    if is_set(part, column) { is_set(row, column) }
+  }
+
+  row.bit_and(part) == part
+}
+
+// Counts the cells that are set.
+pub inline fn count(row: U128) -> Int {
+  claim result == range_list(0, row_width).count(column => is_set(row, column))
+
+  proof counts_low_bits(row.low, 64)
+  proof counts_low_bits(row.high, 64)
+  proof count_splits(row, 64)
+  row.count_ones()
+}
+
+// The rest shows that count_ones counts a row's cells, by taking its bits one at a time.
+
+spec fn low_bits(word: u64, n: Int) -> u64 {
+  if n <= 0 { 0 } else if n >= 64 { word } else { word & ((u64(1) <<% n) -% 1) }
+}
+
+proof fn counts_one_more_bit(word: u64, n: Int) {
+  require 0 <= n < 64
+  claim low_bits(word, n + 1).count_ones()
+      == low_bits(word, n).count_ones() + Int(has_bit(word, n)) by {
+    cases n
+  }
+}
+
+proof fn counts_low_bits(word: u64, n: Int) {
+  require 0 <= n <= 64
+  claim low_bits(word, n).count_ones() == range_list(0, n).count(k => has_bit(word, k))
+
+  if n > 0 {
+    counts_low_bits(word, n - 1)
+    counts_one_more_bit(word, n - 1)
+  }
+}
+
+proof fn count_splits(row: U128, n: Int) {
+  require 0 <= n <= 64
+  claim range_list(0, 64 + n).count(column => is_set(row, column))
+    == range_list(0, 64).count(k => has_bit(row.low, k))
+      + range_list(0, n).count(k => has_bit(row.high, k))
+
+  if n > 0 { count_splits(row, n - 1) }
+}

@@ -11,6 +11,8 @@ import u128 { U128 }
 import ./cells
 import ./cups
 import ./drawing
+import ./plain
+import ./rules { flat_count, lies_flat }
 
 pub type Span = cups.Span
 
@@ -29,4 +31,19 @@ pub fn row_where(is_flat: fn(Column) -> Bool) -> U128 { cells.row_where(is_flat)
 pub fn parse_frame(text: Str) -> List<U128> fails DrawingError {
   drawing.check(text, allowed: "#.")
   drawing.rows_with(text, '#')
+}
+
+// Whether a seal would hold with the top left corner of the cup's rows at column x of row y.
+pub fn seal_holds(frame: [U128], cup: Cup, x: Int, y: Int) -> Bool {
+  claim result == lies_flat(frame, cup.rim, x, y)
+
+  plain.seal_holds(frame, cup, x, y)
+}
+
+// Returns the number of flat cells under the cup's mask there, or none if a seal wouldn't hold.
+pub fn score_at(frame: [U128], cup: Cup, x: Int, y: Int) -> Int? {
+  claim (result is not none) == lies_flat(frame, cup.rim, x, y)
+  claim if result is some(score) { score == flat_count(frame, cup.mask, x, y) }
+
+  if plain.seal_holds(frame, cup, x, y) { plain.score(frame, cup, x, y) } else { none }
 }

@@ -18,3 +18,53 @@ test "a drawing is refused if it's too wide or has an unknown symbol" {
   expect "{DrawingError.too_wide(1)}" == "row 1 has more than 128 cells"
   expect "{DrawingError.unknown_symbol(1, 2)}" == "row 1 has an unknown symbol in column 2"
 }
+
+const ring = ".#.\n#o#\n.#."
+
+test "one broken cell under the rim breaks the seal, and one inside it costs a point" {
+  (x, y) = (each(0..3), each(0..3))
+  var frame = parse_frame("###\n###\n###")
+  frame[y] = row_where(column => column < 3 and column != x)
+  expected: Int? = match (x, y) {
+    (1, 1) => 4
+    (1, _) | (_, 1) => none
+    else => 5
+  }
+
+  expect score_at(frame, Cup.parse(ring), 0, 0) == expected
+  expect seal_holds(frame, Cup.parse(ring), 0, 0) == (expected is not none)
+}
+
+test "a rim can touch each edge of a flat frame, but can't cross it" {
+  frame = List.filled(4, u128.max_value)
+  x = each(
+    Int.min_value(),
+    -129,
+    -128,
+    -127,
+    -64,
+    -1,
+    0,
+    62,
+    63,
+    64,
+    125,
+    126,
+    127,
+    128,
+    256,
+    Int.max_value(),
+  )
+  y = each(Int.min_value(), -1, 0, 1, 2, 4, Int.max_value())
+  expect seal_holds(frame, Cup.parse(ring), x, y) == (0 <= x <= 125 and 0 <= y <= 1)
+}
+
+test "the two ends of a row aren't neighbors, and nor are one row's end and the next row's start" {
+  frame = parse_frame(("#" + ".".repeat(126) + "#\n").repeat(2))
+  expect not seal_holds(frame, Cup.parse("##"), each(-1, 127), each(0, 1))
+}
+
+test "the parts of a cup that aren't rim may hang over an edge, where they score nothing" {
+  expect score_at([u128.max_value], Cup.parse("oo\no#o"), -1, -1) == 2
+  expect score_at([u128.max_value], Cup.parse("#o\noo"), 127, 0) == 1
+}

@@ -1,0 +1,28 @@
+// What it means to seal and to score, stated one cell at a time. Only claims use these.
+
+import u128 { U128 }
+import ./cells { is_set, row_width }
+
+// Nothing outside the frame is flat.
+pub spec fn is_flat(frame: [U128], x: Int, y: Int) -> Bool {
+  0 <= x < row_width and 0 <= y < frame.size and is_set(frame[y], x)
+}
+
+// Whether every cell of a shape is on a flat cell, when its top left corner is at (x, y).
+pub spec fn lies_flat(frame: [U128], shape: [U128], x: Int, y: Int) -> Bool {
+  every row in 0..shape.size {
+    every column in 0..row_width {
+      if is_set(shape[row], column) { is_flat(frame, x + column, y + row) }
+    }
+  }
+}
+
+// How many cells of a shape are on flat cells, when its top left corner is at (x, y).
+pub spec fn flat_count(frame: [U128], shape: [U128], x: Int, y: Int) -> Int {
+  range_list(0, shape.size).sum(row => flat_count_in_row(frame, shape[row], x, y + row))
+}
+
+pub spec fn flat_count_in_row(frame: [U128], shape_row: U128, x: Int, y: Int) -> Int {
+  range_list(0, row_width)
+    .count(column => { is_set(shape_row, column) and is_flat(frame, x + column, y) })
+}
