@@ -42,6 +42,15 @@ pub inline fn has_all(row: U128, part: U128) -> Bool {
   row.bit_and(part) == part
 }
 
+// Returns the column of the leftmost cell that's set, or the row's width if none is.
+pub inline fn first(row: U128) -> Int {
+  claim 0 <= result <= row_width and (result == row_width) == (row == u128.zero)
+  claim result == row_width or is_set(row, result)
+  claim every column in 0..result { not is_set(row, column) }
+
+  row.trailing_zeros()
+}
+
 // Counts the cells that are set.
 pub inline fn count(row: U128) -> Int {
   claim result == range_list(0, row_width).count(column => is_set(row, column))

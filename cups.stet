@@ -8,6 +8,7 @@ import ./drawing { DrawingError }
 // to hold, together with the cells inside the rim, which only add to the score.
 pub type Cup { pub readonly rim: List<U128>, pub readonly mask: List<U128> }
   claim @rim.size == @mask.size
+  claim any row in @rim { row != u128.zero }
 
 pub type CupError = no_rim | heights_differ
 

@@ -3,7 +3,44 @@
 import u128 { U128 }
 import ./cells { is_set, row_width }
 import ./cups { Cup }
-import ./rules { flat_count, flat_count_in_row, is_flat, lies_flat }
+import ./ranking { Grasp, is_in_reading_order }
+import ./rules {
+  all_seal, flat_count, has_every_seal, has_offset, flat_count_in_row, is_flat, lies_flat,
+}
+
+// Tries every offset at which the cup's rows overlap the frame, in reading order.
+pub fn find_seals(frame: [U128], cup: Cup) -> List<Grasp> {
+  claim all_seal(frame, cup, result)
+  claim has_every_seal(frame, cup, result)
+  claim is_in_reading_order(result)
+
+  proof seals_overlap_the_frame(frame, cup)
+  var found = List<Grasp>()
+  for y in 1 - cup.rim.size..frame.size {
+    invariant all_seal(frame, cup, found) and is_in_reading_order(found)
+    invariant every grasp in found { grasp.y < y }
+    invariant every seal_x: Int, seal_y: Int {
+      if seal_y < y and lies_flat(frame, cup.rim, seal_x, seal_y) {
+        has_offset(found, seal_x, seal_y)
+      }
+    }
+
+    for x in 1 - row_width..row_width {
+      invariant all_seal(frame, cup, found) and is_in_reading_order(found)
+      invariant every grasp in found { grasp.y < y or grasp.y == y and grasp.x < x }
+      invariant every seal_x: Int, seal_y: Int {
+        if (seal_y < y or seal_y == y and seal_x < x)
+            and lies_flat(frame, cup.rim, seal_x, seal_y) {
+          has_offset(found, seal_x, seal_y)
+        }
+      }
+
+      if seal_holds(frame, cup, x, y) { found.push(Grasp { x, y, score: score(frame, cup, x, y) }) }
+    }
+  }
+
+  found
+}
 
 pub fn seal_holds(frame: [U128], cup: Cup, x: Int, y: Int) -> Bool {
   claim result == lies_flat(frame, cup.rim, x, y)
@@ -50,4 +87,16 @@ inline fn cells_under(frame: [U128], row: Size, x: Int, y: Int) -> U128 {
 
   // This compares before it adds, because y may be any Int.
   if -row <= y < frame.size - row { cells.window(frame[y + row], x) } else { u128.zero }
+}
+
+// No offset outside the ranges that find_seals tries can seal, since the rim has at least one cell.
+proof fn seals_overlap_the_frame(frame: [U128], cup: Cup) {
+  claim every x: Int, y: Int {
+    if lies_flat(frame, cup.rim, x, y) {
+      -row_width < x < row_width and -cup.rim.size < y < frame.size
+    }
+  }
+
+  row = cup.rim.find_where(rim => rim != u128.zero) else return
+  prove is_set(cup.rim[row], cells.first(cup.rim[row]))
 }

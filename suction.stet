@@ -12,7 +12,8 @@ import ./cells
 import ./cups
 import ./drawing
 import ./plain
-import ./rules { flat_count, lies_flat }
+import ./ranking { is_ranked }
+import ./rules { all_seal, flat_count, has_every_seal, lies_flat }
 
 pub type Span = cups.Span
 
@@ -22,6 +23,7 @@ pub type Column = cells.Column
 pub type Cup = cups.Cup
 pub type CupError = cups.CupError
 pub type DrawingError = drawing.DrawingError
+pub type Grasp = ranking.Grasp
 
 // Builds one row of a frame by asking whether each of its cells is flat.
 pub fn row_where(is_flat: fn(Column) -> Bool) -> U128 { cells.row_where(is_flat) }
@@ -46,4 +48,16 @@ pub fn score_at(frame: [U128], cup: Cup, x: Int, y: Int) -> Int? {
   claim if result is some(score) { score == flat_count(frame, cup.mask, x, y) }
 
   if plain.seal_holds(frame, cup, x, y) { plain.score(frame, cup, x, y) } else { none }
+}
+
+// Returns every point where a seal holds, best first. Of two with the same score, the upper one
+// comes first, and then the one further left.
+pub fn scan(frame: [U128], cup: Cup) -> List<Grasp> {
+  claim all_seal(frame, cup, result)
+  claim has_every_seal(frame, cup, result)
+  claim is_ranked(result)
+
+  var grasps = plain.find_seals(frame, cup)
+  ranking.rank(edit grasps)
+  grasps
 }

@@ -68,3 +68,39 @@ test "the parts of a cup that aren't rim may hang over an edge, where they score
   expect score_at([u128.max_value], Cup.parse("oo\no#o"), -1, -1) == 2
   expect score_at([u128.max_value], Cup.parse("#o\noo"), 127, 0) == 1
 }
+
+test "the best point comes first, and ties go from top to bottom and then left to right" {
+  frame = parse_frame("""
+    .#...#..#.
+    #.#.#.####
+    .#...#..#.
+    ###.......
+    .#........
+    """)
+
+  expect scan(frame, Cup.parse(ring)) == [
+    Grasp { x: 7, y: 0, score: 5 },
+    Grasp { x: 0, y: 2, score: 5 },
+    Grasp { x: 0, y: 0, score: 4 },
+    Grasp { x: 4, y: 0, score: 4 },
+  ]
+}
+
+test "a frame that's empty, too short or nowhere flat has no grasps" {
+  expect scan([], Cup.parse(ring)) == []
+  expect scan([u128.max_value; 2], Cup.parse(ring)) == []
+  expect scan([u128.zero; 9], Cup.parse(ring)) == []
+}
+
+test "a cup as wide as the row fits in one place" {
+  expect scan([u128.max_value], Cup.parse("#".repeat(128))) == [Grasp { x: 0, y: 0, score: 128 }]
+  expect scan([u128.max_value.shr(1)], Cup.parse("#".repeat(128))) == []
+}
+
+test "a cup with a blank margin is found at the furthest offsets in each direction" {
+  ends = [U128 { high: 1 << 63, low: 1 }]
+  expect scan(ends, Cup.parse("\n\n" + ".".repeat(127) + "#"))
+    == [Grasp { x: -127, y: -2, score: 1 }, Grasp { x: 0, y: -2, score: 1 }]
+  expect scan(ends, Cup.parse("#\n.\n."))
+    == [Grasp { x: 0, y: 0, score: 1 }, Grasp { x: 127, y: 0, score: 1 }]
+}
