@@ -7,6 +7,9 @@ pub const row_width = 128
 
 pub type Column = Int where 0 <= it < row_width
 
+// A number of cells side by side, which fit in a row.
+pub type Span = Int where 1 <= it <= row_width
+
 // Whether a row's cell is set, for any column at all. Those outside the row never are.
 pub spec fn is_set(row: U128, column: Int) -> Bool {
   has_bit(row.low, column) or has_bit(row.high, column - 64)
@@ -15,6 +18,12 @@ pub spec fn is_set(row: U128, column: Int) -> Bool {
 // Builds a row by asking about each of its columns.
 pub inline fn row_where(test: fn(Column) -> Bool) -> U128 {
   U128 { low: masks.bitmask_x64(k => test(k)), high: masks.bitmask_x64(k => test(k + 64)) }
+}
+
+// Returns the row that's `down` rows below row y. One that's outside the frame has no cells set.
+pub inline fn row_at(frame: [U128], y: Int, down: Size) -> U128 {
+  // This compares before it adds, because y may be any Int.
+  if -down <= y < frame.size - down { frame[y + down] } else { u128.zero }
 }
 
 // Returns the 128 cells that start at column `x`, which may be outside the row. Nothing wraps.
@@ -49,6 +58,22 @@ pub inline fn first(row: U128) -> Int {
   claim every column in 0..result { not is_set(row, column) }
 
   row.trailing_zeros()
+}
+
+// Returns the row without its leftmost set cell.
+pub inline fn without_first(row: U128) -> U128 { row.bit_and(row.wrapping_sub(U128 { low: 1 })) }
+
+// Returns the cells that begin a stretch of `length` set cells. Each step doubles the length that's
+// known to be set, so it takes at most seven.
+pub inline fn stretch_starts(row: U128, length: Span) -> U128 {
+  var starts = row, known = 1
+  while known < length {
+    step = min(known, length - known)
+    starts = both(starts, window(starts, step))
+    known += step
+  }
+
+  starts
 }
 
 // Counts the cells that are set.

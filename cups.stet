@@ -1,7 +1,7 @@
 // The shape of a suction cup.
 
 import u128 { U128 }
-import ./cells
+import ./cells { Span }
 import ./drawing { DrawingError }
 
 // A cup's rows are laid out as a frame's are. Its mask is the rim, which has to be flat for a seal
@@ -20,9 +20,6 @@ pub CupError is Shown {
     }
   }
 }
-
-// A round cup's size, in cells. A wider one wouldn't fit in a row.
-pub type Span = Int where 1 <= it <= cells.row_width
 
 // Makes a cup from its rim and the cells inside it. A cell that's in both is part of the rim.
 pub fn Cup.new(rim: [U128], inside: [U128]) -> Cup fails CupError {

@@ -85,8 +85,7 @@ inline fn cells_under(frame: [U128], row: Size, x: Int, y: Int) -> U128 {
     is_set(result, column) == is_flat(frame, x + column, y + row)
   }
 
-  // This compares before it adds, because y may be any Int.
-  if -row <= y < frame.size - row { cells.window(frame[y + row], x) } else { u128.zero }
+  cells.window(cells.row_at(frame, y, row), x)
 }
 
 // No offset outside the ranges that find_seals tries can seal, since the rim has at least one cell.

@@ -11,11 +11,12 @@ import u128 { U128 }
 import ./cells
 import ./cups
 import ./drawing
+import ./fast
 import ./plain
 import ./ranking { is_ranked }
 import ./rules { all_seal, flat_count, has_every_seal, lies_flat }
 
-pub type Span = cups.Span
+pub type Span = cells.Span
 
 pub const row_width = cells.row_width
 
@@ -57,7 +58,7 @@ pub fn scan(frame: [U128], cup: Cup) -> List<Grasp> {
   claim has_every_seal(frame, cup, result)
   claim is_ranked(result)
 
-  var grasps = plain.find_seals(frame, cup)
+  var grasps = fast.find_seals(frame, cup)
   ranking.rank(edit grasps)
   grasps
 }

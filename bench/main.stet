@@ -1,0 +1,64 @@
+// Times a scan beside testing each offset in turn, and fails if their answers ever differ.
+
+import random
+import suction { Cup, Grasp, row_width }
+import u128 { U128 }
+import extra/timing
+
+const frame_height = 128
+
+fn main() {
+  cup = Cup.round(24, 2)
+  compare("parcels", cup, parcels)
+  compare("clutter", cup, (edit rng) => speckled(edit rng, broken_one_in: 4))
+  compare("a speckled wall", cup, (edit rng) => speckled(edit rng, broken_one_in: 300))
+  compare("a flat wall", cup, (edit _) => List.filled(frame_height, u128.max_value))
+}
+
+fn compare(scene: Str, cup: Cup, make_frame: fn(edit random.Rng) -> List<U128>) {
+  var rng = random.new(1)
+  frames = List.filled_by(16, _ => make_frame(edit rng))
+  if frames.any(frame => suction.scan(frame, cup) != one_at_a_time(frame, cup)) {
+    panic("the scan differs on {scene}")
+  }
+
+  inputs = timing.inputs(frames)
+  report = timing.run((edit bench) => {
+    bench.time("one at a time", inputs, frame => one_at_a_time(frame, cup))
+    bench.time("scan", inputs, frame => suction.scan(frame, cup))
+  })
+
+  grasps = frames.sum(frame => suction.scan(frame, cup).size) / frames.size
+  Console.print("{scene}, with {grasps} grasps in a frame")
+  Console.print(report.comparison_text("one at a time"))
+}
+
+// A round cup has no blank margin, so it can only seal at an offset that's inside the frame.
+fn one_at_a_time(frame: [U128], cup: Cup) -> List<Grasp> {
+  var grasps = List<Grasp>()
+  for y in 0..frame.size {
+    for x in 0..row_width {
+      if suction.score_at(frame, cup, x, y) is some(score) { grasps.push(Grasp { x, y, score }) }
+    }
+  }
+
+  grasps.sort_by_int(grasp => -grasp.score)
+  grasps
+}
+
+// Three flat boxes, with the odd broken cell.
+fn parcels(edit rng: random.Rng) -> List<U128> {
+  var frame = List.filled(frame_height, u128.zero)
+  for _ in 0..3 {
+    (left, width, top) = (rng.below(80), 25 + rng.below(24), rng.below(80))
+    box = suction.row_where(column => left <= column < left + width)
+    for y in top..top + 25 + rng.below(24) { frame[y] = frame[y].bit_or(box) }
+  }
+
+  for y, intact in speckled(edit rng, broken_one_in: 2000) { frame[y] = frame[y].bit_and(intact) }
+  frame
+}
+
+fn speckled(edit rng: random.Rng, broken_one_in: Int) -> List<U128> {
+  List.filled_by(frame_height, _ => suction.row_where(_ => rng.below(broken_one_in) != 0))
+}
