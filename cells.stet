@@ -42,6 +42,12 @@ pub inline fn both(a: U128, b: U128) -> U128 {
   a.bit_and(b)
 }
 
+pub inline fn has(row: U128, column: Column) -> Bool {
+  claim result == is_set(row, column)
+
+  row.shr(column).low & 1 == 1
+}
+
 // Whether every cell of `part` is set in `row`.
 pub inline fn has_all(row: U128, part: U128) -> Bool {
   claim result == every column in 0..row_width {
