@@ -42,11 +42,8 @@ pub inline fn both(a: U128, b: U128) -> U128 {
   a.bit_and(b)
 }
 
-pub inline fn has(row: U128, column: Column) -> Bool {
-  claim result == is_set(row, column)
-
-  row.shr(column).low & 1 == 1
-}
+// Returns the cells that are set in `row` and not in `other`.
+pub inline fn without(row: U128, other: U128) -> U128 { row.bit_and(other.bit_not()) }
 
 // Whether every cell of `part` is set in `row`.
 pub inline fn has_all(row: U128, part: U128) -> Bool {
@@ -70,16 +67,16 @@ pub inline fn first(row: U128) -> Int {
 pub inline fn without_first(row: U128) -> U128 { row.bit_and(row.wrapping_sub(U128 { low: 1 })) }
 
 // Returns the cells that begin a stretch of `length` set cells. Each step doubles the length that's
-// known to be set, so it takes at most seven.
+// known to be set. The loop is counted so that it's unrolled, with a constant shift in each step.
 pub inline fn stretch_starts(row: U128, length: Span) -> U128 {
-  var starts = row, known = 1
-  while known < length {
-    step = min(known, length - known)
-    starts = both(starts, window(starts, step))
-    known += step
+  var starts = row
+  for step in 0..6 {
+    known = 1 << step
+    if length <= 2 * known { return both(starts, window(starts, length - known)) }
+    starts = both(starts, window(starts, known))
   }
 
-  starts
+  both(starts, window(starts, length - 64))
 }
 
 // Counts the cells that are set.

@@ -46,7 +46,7 @@ pub fn Cup.parse(text: Str) -> Cup fails DrawingError | CupError {
 pub fn Cup.round(diameter: Span, rim_width: Span) -> Cup {
   inside = disc(diameter, margin: rim_width)
   whole = disc(diameter, margin: 0)
-  rim = List.filled_by(diameter, row => whole[row].bit_and(inside[row].bit_not()))
+  rim = List.filled_by(diameter, row => cells.without(whole[row], inside[row]))
   Cup.new(rim, inside) catch _ { panic("a disc's outermost cells are always on its rim") }
 }
 

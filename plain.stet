@@ -67,7 +67,8 @@ pub fn score(frame: [U128], cup: Cup, x: Int, y: Int) -> Int {
   total
 }
 
-inline fn score_row(frame: [U128], mask: U128, row: Size, x: Int, y: Int) -> Int {
+// Counts the flat cells under one row of a mask at (x, y).
+pub inline fn score_row(frame: [U128], mask: U128, row: Size, x: Int, y: Int) -> Int {
   claim result == flat_count_in_row(frame, mask, x, y + row)
 
   flat = cells.both(cells_under(frame, row, x, y), mask)

@@ -21,15 +21,17 @@ pub fn runs_of(shape: [U128]) -> List<Run> {
   runs
 }
 
-// Returns those of the candidates at which all the runs lie flat. Cell p of each stands for the
-// offset (p - anchor, y), which puts the shape's column `anchor` on the frame's column p.
-pub fn keep_flat(candidates: U128, frame: [U128], runs: [Run], anchor: Column, y: Int) -> U128 {
-  var left = candidates
-  for run in runs {
-    if left == u128.zero { break }
-    starts = cells.stretch_starts(cells.row_at(frame, y, run.row), run.length)
-    left = cells.both(left, cells.window(starts, run.column - anchor))
-  }
+// Returns the shortest run that has all the cells of a shape's row, and any gaps between them.
+pub inline fn run_across(shape_row: U128, row: Size) -> Run {
+  require shape_row != u128.zero
 
-  left
+  column = cells.first(shape_row)
+  Run { row, column, length: shape_row.bit_width() - column }
+}
+
+// Returns the offsets in row y at which a run lies flat. Cell p stands for the offset p - anchor,
+// which puts the shape's column `anchor` on the frame's column p.
+pub inline fn flat_offsets(frame: [U128], run: Run, anchor: Column, y: Int) -> U128 {
+  starts = cells.stretch_starts(cells.row_at(frame, y, run.row), run.length)
+  cells.window(starts, run.column - anchor)
 }

@@ -13,3 +13,6 @@ test "runs are as long as they can be, up to a whole row" {
       Run { row: 3, column: 0, length: 128 },
     ]
 }
+
+expect run_across(U128 { low: 0b1_0110 }, 3) == Run { row: 3, column: 1, length: 4 }
+expect run_across(U128 { high: 1 << 63, low: 1 }, 0) == Run { row: 0, column: 0, length: 128 }
