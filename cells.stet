@@ -43,7 +43,13 @@ pub inline fn both(a: U128, b: U128) -> U128 {
 }
 
 // Returns the cells that are set in `row` and not in `other`.
-pub inline fn without(row: U128, other: U128) -> U128 { row.bit_and(other.bit_not()) }
+pub inline fn without(row: U128, other: U128) -> U128 {
+  claim every column in 0..row_width {
+    is_set(result, column) == (is_set(row, column) and not is_set(other, column))
+  }
+
+  row.bit_and(other.bit_not())
+}
 
 // Whether every cell of `part` is set in `row`.
 pub inline fn has_all(row: U128, part: U128) -> Bool {
@@ -63,20 +69,76 @@ pub inline fn first(row: U128) -> Int {
   row.trailing_zeros()
 }
 
+// Returns the first column from `start` on whose cell is set, or the row's width if there's none.
+pub inline fn next(row: U128, start: Int) -> Int {
+  require 0 <= start <= row_width
+  claim start <= result <= row_width
+  claim result == row_width or is_set(row, result)
+  claim every column in start..result { not is_set(row, column) }
+
+  min(start + first(window(row, start)), row_width)
+}
+
+// Returns the column just past the rightmost cell that's set, or 0 if none is.
+pub inline fn end(row: U128) -> Int {
+  claim 0 <= result <= row_width
+  claim every column in result..row_width { not is_set(row, column) }
+
+  row.bit_width()
+}
+
 // Returns the row without its leftmost set cell.
-pub inline fn without_first(row: U128) -> U128 { row.bit_and(row.wrapping_sub(U128 { low: 1 })) }
+pub inline fn without_first(row: U128) -> U128 {
+  claim every column in 0..row_width {
+    is_set(result, column) == (is_set(row, column) and column != first(row))
+  }
+
+  if row.low != 0 {
+    U128 { ..row, low: masks.clear_first_set_bit(row.low) }
+  } else {
+    U128 { high: masks.clear_first_set_bit(row.high) }
+  }
+}
+
+pub spec fn is_stretch(row: U128, start: Int, length: Int) -> Bool {
+  every column in start..start + length { is_set(row, column) }
+}
+
+// Returns how many cells in a row are set, from `start` up to the first that isn't.
+pub inline fn stretch_length(row: U128, start: Column) -> Int {
+  claim 0 <= result <= row_width - start
+  claim is_stretch(row, start, result) and not is_set(row, start + result)
+
+  next(without(u128.max_value, row), start) - start
+}
+
+spec fn marks_stretches(starts: U128, row: U128, length: Int) -> Bool {
+  every start: Int { is_set(starts, start) == is_stretch(row, start, length) }
+}
 
 // Returns the cells that begin a stretch of `length` set cells. Each step doubles the length that's
 // known to be set. The loop is counted so that it's unrolled, with a constant shift in each step.
 pub inline fn stretch_starts(row: U128, length: Span) -> U128 {
+  claim every start: Int { is_set(result, start) == is_stretch(row, start, length) }
+
   var starts = row
   for step in 0..6 {
+    invariant marks_stretches(starts, row, 1 << step) and 1 << step <= length
+
     known = 1 << step
-    if length <= 2 * known { return both(starts, window(starts, length - known)) }
-    starts = both(starts, window(starts, known))
+    if length <= 2 * known { return lengthen(starts, row, known, length - known) }
+    starts = lengthen(starts, row, known, known)
   }
 
-  both(starts, window(starts, length - 64))
+  lengthen(starts, row, 64, length - 64)
+}
+
+// Two stretches that touch or overlap make a longer one.
+inline fn lengthen(starts: U128, row: U128, known: Span, more: Int) -> U128 {
+  proved require 0 <= more <= known, marks_stretches(starts, row, known)
+  claim marks_stretches(result, row, known + more)
+
+  both(starts, window(starts, more))
 }
 
 // Counts the cells that are set.

@@ -64,4 +64,20 @@ fn disc(side: Span, margin: Size) -> List<U128> {
 }
 
 // The score of a point where every cell under the mask is flat.
-pub fn Cup.best_score(self) -> Int { @mask.sum(row => row.count_ones()) }
+pub fn Cup.best_score(self) -> Int {
+  claim result == cell_count(@mask, @mask.size)
+
+  var total = 0
+  for row, mask_row in @mask {
+    invariant total == cell_count(@mask, row) and total <= cells.row_width * row
+
+    total += cells.count(mask_row)
+  }
+
+  total
+}
+
+// The number of cells in the first rows of a shape.
+pub spec fn cell_count(shape: [U128], rows: Int) -> Int {
+  range_list(0, min(rows, shape.size)).sum(row => cells.count(shape[row]))
+}

@@ -67,8 +67,7 @@ pub fn score(frame: [U128], cup: Cup, x: Int, y: Int) -> Int {
   total
 }
 
-// Counts the flat cells under one row of a mask at (x, y).
-pub inline fn score_row(frame: [U128], mask: U128, row: Size, x: Int, y: Int) -> Int {
+inline fn score_row(frame: [U128], mask: U128, row: Size, x: Int, y: Int) -> Int {
   claim result == flat_count_in_row(frame, mask, x, y + row)
 
   flat = cells.both(cells_under(frame, row, x, y), mask)
@@ -81,7 +80,7 @@ pub inline fn score_row(frame: [U128], mask: U128, row: Size, x: Int, y: Int) ->
 }
 
 // Returns the frame's cells that are under one row of a cup at (x, y), in the cup's own columns.
-inline fn cells_under(frame: [U128], row: Size, x: Int, y: Int) -> U128 {
+pub inline fn cells_under(frame: [U128], row: Size, x: Int, y: Int) -> U128 {
   claim every column in 0..row_width {
     is_set(result, column) == is_flat(frame, x + column, y + row)
   }
