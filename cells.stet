@@ -123,6 +123,7 @@ pub inline fn stretch_starts(row: U128, length: Span) -> U128 {
 
   var starts = row
   for step in 0..6 {
+    // Each cell of `starts` vouches for 2^step cells, and never for more than were asked for.
     invariant marks_stretches(starts, row, 1 << step) and 1 << step <= length
 
     known = 1 << step
@@ -159,10 +160,7 @@ spec fn low_bits(word: u64, n: Int) -> u64 {
 
 proof fn counts_one_more_bit(word: u64, n: Int) {
   require 0 <= n < 64
-  claim low_bits(word, n + 1).count_ones()
-      == low_bits(word, n).count_ones() + Int(has_bit(word, n)) by {
-    cases n
-  }
+  claim low_bits(word, n + 1).count_ones() == low_bits(word, n).count_ones() + Int(has_bit(word, n))
 }
 
 proof fn counts_low_bits(word: u64, n: Int) {

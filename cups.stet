@@ -68,11 +68,7 @@ pub fn Cup.best_score(self) -> Int {
   claim result == cell_count(@mask, @mask.size)
 
   var total = 0
-  for row, mask_row in @mask {
-    invariant total == cell_count(@mask, row) and total <= cells.row_width * row
-
-    total += cells.count(mask_row)
-  }
+  for mask_row in @mask { total += cells.count(mask_row) }
 
   total
 }

@@ -1,5 +1,8 @@
 // The scan that skips. It rules out all of a row's offsets together, and only visits those that
 // seal.
+//
+// A row's offsets are held as cells too. Cell p stands for the offset that puts the cup's column
+// `anchor` on the frame's column p.
 
 import u128 { U128 }
 import ./cells { Column, is_set, row_width }
@@ -28,7 +31,7 @@ pub fn find_seals(frame: [U128], cup: Cup) -> List<Grasp> {
   for y in 1 - cup.rim.size..frame.size {
     invariant found == plain.find_seals.after(y + cup.rim.size - 1).found
 
-    // The plain scan has tried `tried` offsets of its row number `pass`, starting from -127.
+    // The plain scan has tried `tried` offsets of its row number `pass`, of the 255 from -127 on.
     spec pass = y + cup.rim.size - 1
     spec var tried = 0
     var sealed = sealed_offsets(frame, cup.rim, rim, anchor, y)
@@ -44,6 +47,8 @@ pub fn find_seals(frame: [U128], cup: Cup) -> List<Grasp> {
         decreases 255 - tried
 
         place = cells.first(sealed)
+
+        // The plain scan finds nothing at the offsets that this skips.
         spec next = place - anchor + 127
         prove every n in tried..next { not lies_flat(frame, cup.rim, n - 127, y) } by {
           prove not is_set(sealed, n - 127 + anchor)
@@ -57,6 +62,7 @@ pub fn find_seals(frame: [U128], cup: Cup) -> List<Grasp> {
       }
     }
 
+    // Nor does it find anything in the rest of the row.
     prove every n in tried..255 { not lies_flat(frame, cup.rim, n - 127, y) } by {
       prove not is_set(sealed, n - 127 + anchor)
     }

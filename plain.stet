@@ -17,14 +17,6 @@ pub fn find_seals(frame: [U128], cup: Cup) -> List<Grasp> {
   proof seals_overlap_the_frame(frame, cup)
   var found = List<Grasp>()
   for y in 1 - cup.rim.size..frame.size {
-    invariant all_seal(frame, cup, found) and is_in_reading_order(found)
-    invariant every grasp in found { grasp.y < y }
-    invariant every seal_x: Int, seal_y: Int {
-      if seal_y < y and lies_flat(frame, cup.rim, seal_x, seal_y) {
-        has_offset(found, seal_x, seal_y)
-      }
-    }
-
     for x in 1 - row_width..row_width {
       invariant all_seal(frame, cup, found) and is_in_reading_order(found)
       invariant every grasp in found { grasp.y < y or grasp.y == y and grasp.x < x }

@@ -47,7 +47,6 @@ pub fn runs_of(shape: [U128]) -> List<Run> {
     var column = cells.first(shape_row)
     while column < row_width {
       invariant are_within(runs, shape) and cover_up_to(runs, shape, row, column)
-      invariant column >= row_width or is_set(shape_row, column)
       decreases row_width - column
 
       length = cells.stretch_length(shape_row, column)
