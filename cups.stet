@@ -1,7 +1,7 @@
 // The shape of a suction cup.
 
 import u128 { U128 }
-import ./cells { Span }
+import ./cells { Span, is_set }
 import ./drawing { DrawingError }
 
 // A cup's rows are laid out as a frame's are. Its mask is the rim, which has to be flat for a seal
@@ -9,6 +9,11 @@ import ./drawing { DrawingError }
 pub type Cup { pub readonly rim: List<U128>, pub readonly mask: List<U128> }
   claim @rim.size == @mask.size
   claim any row in @rim { row != u128.zero }
+  claim every row in 0..@rim.size {
+    every column in 0..cells.row_width {
+      if is_set(@rim[row], column) { is_set(@mask[row], column) }
+    }
+  }
 
 pub type CupError = no_rim | heights_differ
 

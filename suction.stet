@@ -39,6 +39,7 @@ pub fn parse_frame(text: Str) -> List<U128> fails DrawingError {
 // Whether a seal would hold with the top left corner of the cup's rows at column x of row y.
 pub fn seal_holds(frame: [U128], cup: Cup, x: Int, y: Int) -> Bool {
   claim result == lies_flat(frame, cup.rim, x, y)
+  claim never panics
 
   plain.seal_holds(frame, cup, x, y)
 }
@@ -47,6 +48,7 @@ pub fn seal_holds(frame: [U128], cup: Cup, x: Int, y: Int) -> Bool {
 pub fn score_at(frame: [U128], cup: Cup, x: Int, y: Int) -> Int? {
   claim (result is not none) == lies_flat(frame, cup.rim, x, y)
   claim if result is some(score) { score == flat_count(frame, cup.mask, x, y) }
+  claim never panics
 
   if plain.seal_holds(frame, cup, x, y) { plain.score(frame, cup, x, y) } else { none }
 }
@@ -57,6 +59,7 @@ pub fn scan(frame: [U128], cup: Cup) -> List<Grasp> {
   claim all_seal(frame, cup, result)
   claim has_every_seal(frame, cup, result)
   claim is_ranked(result)
+  claim terminates
 
   var grasps = fast.find_seals(frame, cup)
   ranking.rank(edit grasps)

@@ -1,0 +1,68 @@
+// What must never happen to a planner, proved of the package's public functions. This file has no
+// "pub module" line, so the package's users can't import it.
+
+import u128 { U128 }
+import ./cells { is_set, row_width }
+import ./rules { flat_count, flat_count_in_row, is_flat, lies_flat }
+import ./suction { Cup, scan, score_at, seal_holds }
+
+// The arm is never sent where a rim cell is over an edge, or on a cell whose bit is clear.
+pub proof fn no_grasp_leaks(frame: [U128], cup: Cup, row: Size, column: Size) {
+  require row < cup.rim.size, column < 128, cup.rim[row].shr(column).low & 1 == 1
+  claim every grasp in scan(frame, cup) {
+    0 <= grasp.x + column < 128
+      and 0 <= grasp.y + row < frame.size
+      and frame[grasp.y + row].shr(grasp.x + column).low & 1 == 1
+  }
+
+  prove is_set(cup.rim[row], column)
+}
+
+pub proof fn no_point_is_offered_twice(frame: [U128], cup: Cup) {
+  spec grasps = scan(frame, cup)
+
+  claim every j in 0..grasps.size {
+    every i in 0..j { grasps[i].x != grasps[j].x or grasps[i].y != grasps[j].y }
+  }
+}
+
+// If a seal holds anywhere, the scan's first point scores at least as much.
+pub proof fn the_first_point_is_the_best(frame: [U128], cup: Cup, x: Int, y: Int) {
+  claim if score_at(frame, cup, x, y) is some(score) {
+    scan(frame, cup).size > 0 and scan(frame, cup)[0].score >= score
+  }
+}
+
+// Two points seal and score alike if the cells under the mask are alike, whatever else is in their
+// frames and wherever they are.
+pub proof fn only_cells_under_the_mask_matter(
+  cup: Cup,
+  a: [U128],
+  a_x: Int,
+  a_y: Int,
+  b: [U128],
+  b_x: Int,
+  b_y: Int,
+) {
+  require every row in 0..cup.mask.size {
+    every column in 0..row_width {
+      if is_set(cup.mask[row], column) {
+        is_flat(a, a_x + column, a_y + row) == is_flat(b, b_x + column, b_y + row)
+      }
+    }
+  }
+
+  claim score_at(a, cup, a_x, a_y) == score_at(b, cup, b_x, b_y)
+
+  prove lies_flat(a, cup.rim, a_x, a_y) == lies_flat(b, cup.rim, b_x, b_y)
+  prove every row in 0..cup.mask.size {
+    flat_count_in_row(a, cup.mask[row], a_x, a_y + row)
+      == flat_count_in_row(b, cup.mask[row], b_x, b_y + row)
+  } by {
+    count_same(
+      range_list(0, row_width),
+      column => is_set(cup.mask[row], column) and is_flat(a, a_x + column, a_y + row),
+      column => is_set(cup.mask[row], column) and is_flat(b, b_x + column, b_y + row),
+    )
+  }
+}
