@@ -47,7 +47,9 @@ pub fn Cup.parse(text: Str) -> Cup fails DrawingError | CupError {
   Cup.new(drawing.rows_with(text, '#'), drawing.rows_with(text, 'o'))
 }
 
-// Makes a round cup. If the rim is wide enough to reach the middle, the cup is all rim.
+// Makes a round cup. If the rim is wide enough to reach the middle, the cup is all rim. A rim
+// that's one cell wide has cells that only touch at a corner, and a diagonal crack can pass between
+// them unnoticed, so make it two cells wide if that matters.
 pub fn Cup.round(diameter: Span, rim_width: Span) -> Cup {
   inside = disc(diameter, margin: rim_width)
   whole = disc(diameter, margin: 0)
