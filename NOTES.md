@@ -15,3 +15,13 @@
 4. The fast scan gives exactly the offsets, scores and order of testing each offset in turn.
 5. A point's score depends only on the cells under its mask.
 6. A better point is never ranked below a worse one.
+
+## Other rules
+- A cup keeps any blank rows and columns that it was given, so a grasp's `x` or `y` can be negative.
+- Only the rim has to be inside the frame. Other cells of the mask may hang over an edge, where they
+  score nothing.
+- A cup's rim needn't be closed, and its inside needn't be enclosed. The shape is the caller's choice.
+- A cell that's given as both rim and inside is rim, and counts once in a score.
+- In a drawing, the cells past the end of a line are blank, and a blank line is a row.
+- A round cup has the cells whose centers are within its circle. Those at least `rim_width` from the
+  edge are its inside, unless the rim reaches the middle, and then it's all rim.
