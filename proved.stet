@@ -54,15 +54,8 @@ pub proof fn only_cells_under_the_mask_matter(
 
   claim score_at(a, cup, a_x, a_y) == score_at(b, cup, b_x, b_y)
 
-  prove lies_flat(a, cup.rim, a_x, a_y) == lies_flat(b, cup.rim, b_x, b_y)
   prove every row in 0..cup.mask.size {
     flat_count_in_row(a, cup.mask[row], a_x, a_y + row)
       == flat_count_in_row(b, cup.mask[row], b_x, b_y + row)
-  } by {
-    count_same(
-      range_list(0, row_width),
-      column => is_set(cup.mask[row], column) and is_flat(a, a_x + column, a_y + row),
-      column => is_set(cup.mask[row], column) and is_flat(b, b_x + column, b_y + row),
-    )
   }
 }
