@@ -47,3 +47,9 @@ pub spec fn has_every_seal(frame: [U128], cup: Cup, grasps: [Grasp]) -> Bool {
 pub spec fn has_offset(grasps: [Grasp], x: Int, y: Int) -> Bool {
   any grasp in grasps { grasp.x == x and grasp.y == y }
 }
+
+pub proof fn order_is_irrelevant(frame: [U128], cup: Cup, grasps: [Grasp], reordered: [Grasp]) {
+  require is_permutation(reordered, grasps)
+  claim if all_seal(frame, cup, grasps) { all_seal(frame, cup, reordered) }
+  claim if has_every_seal(frame, cup, grasps) { has_every_seal(frame, cup, reordered) }
+}

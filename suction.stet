@@ -62,6 +62,11 @@ pub fn scan(frame: [U128], cup: Cup) -> List<Grasp> {
   claim terminates
 
   var grasps = fast.find_seals(frame, cup)
+  spec found = grasps
   ranking.rank(edit grasps)
+
+  // The plain scan's claims carry over to the fast one's answer, and then to its ranked order.
+  prove found == plain.find_seals(frame, cup) and all_seal(frame, cup, found)
+  proof rules.order_is_irrelevant(frame, cup, found, grasps)
   grasps
 }
