@@ -66,7 +66,8 @@ pub fn scan(frame: [U128], cup: Cup) -> List<Grasp> {
   ranking.rank(edit grasps)
 
   // The plain scan's claims carry over to the fast one's answer, and then to its ranked order.
-  prove found == plain.find_seals(frame, cup) and all_seal(frame, cup, found)
+  prove found == plain.find_seals(frame, cup)
+  prove all_seal(frame, cup, found)
   proof rules.order_is_irrelevant(frame, cup, found, grasps)
   grasps
 }
