@@ -1,0 +1,81 @@
+// Makes the frames that a planner's camera sees.
+
+import random { Rng }
+import suction { row_width }
+import u128 { U128 }
+
+// Seven frames in ten show a tote of parcels, two show crumpled bags and one shows a large carton.
+pub fn stream(count: Size) -> List<List<U128>> {
+  var rng = random.new(1)
+  List.filled_by(count, i => {
+    height = between(edit rng, 96, 480)
+    match i % 10 {
+      2 | 7 => speckled(edit rng, height, broken_one_in: 4)
+      5 => carton(edit rng, height)
+      else => tote(edit rng, height)
+    }
+  })
+}
+
+pub fn speckled(edit rng: Rng, height: Size, broken_one_in: Int) -> List<U128> {
+  List.filled_by(height, _ => suction.row_where(_ => rng.below(broken_one_in) != 0))
+}
+
+// The carton fills the frame, but for a narrow margin.
+fn carton(edit rng: Rng, height: Size) -> List<U128> {
+  var frame = List.filled(height, u128.zero)
+  margin = between(edit rng, 1, 6)
+  paint(edit frame, margin, margin, row_width - 2 * margin, height - 2 * margin, is_flat: true)
+  add_strays(edit rng, edit frame, one_in: between(edit rng, 200, 2000))
+  frame
+}
+
+fn tote(edit rng: Rng, height: Size) -> List<U128> {
+  var frame = List.filled(height, u128.zero)
+  for _ in 0..between(edit rng, 3, 25) { add_parcel(edit rng, edit frame) }
+  add_strays(edit rng, edit frame, one_in: 1000)
+  frame
+}
+
+// A parcel covers whatever was there before.
+fn add_parcel(edit rng: Rng, edit frame: [U128]) {
+  (width, height) = (between(edit rng, 20, 70), between(edit rng, 20, 70))
+  (left, top) = (rng.below(row_width - width + 1), rng.below(frame.size - height + 1))
+
+  // Its edge is broken all around, and here and there the break is a cell deeper.
+  paint(edit frame, left, top, width, height, is_flat: false)
+  paint(edit frame, left + 1, top + 1, width - 2, height - 2, is_flat: true)
+  for _ in 0..(width + height) / 16 {
+    (x, y) = (left + rng.below(width), top + rng.below(height))
+    paint(edit frame, x, if rng.below(2) == 0 { top + 1 } else { top + height - 2 }, 1, 1, false)
+    paint(edit frame, if rng.below(2) == 0 { left + 1 } else { left + width - 2 }, y, 1, 1, false)
+  }
+
+  // One in three has a seam.
+  match rng.below(6) {
+    0 => paint(edit frame, left + width / 2, top, 1, height, is_flat: false)
+    1 => paint(edit frame, left, top + height / 2, width, 1, is_flat: false)
+    else => {}
+  }
+
+  for _ in 0..rng.below(3) {
+    (across, down) = (between(edit rng, 2, 5), between(edit rng, 2, 5))
+    (x, y) = (left + rng.below(width - across), top + rng.below(height - down))
+    paint(edit frame, x, y, across, down, is_flat: false)
+  }
+}
+
+fn add_strays(edit rng: Rng, edit frame: [U128], one_in: Int) {
+  for _ in 0..frame.size * row_width / one_in {
+    paint(edit frame, rng.below(row_width), rng.below(frame.size), 1, 1, is_flat: false)
+  }
+}
+
+fn paint(edit frame: [U128], left: Int, top: Int, width: Int, height: Int, is_flat: Bool) {
+  cells = u128.max_value.shr(row_width - width).shl(left)
+  for edit row in frame[top..top + height] {
+    row = if is_flat { row.bit_or(cells) } else { row.bit_and(cells.bit_not()) }
+  }
+}
+
+fn between(edit rng: Rng, low: Int, high: Int) -> Int { low + rng.below(high - low + 1) }
