@@ -4,6 +4,7 @@ import random
 import suction { Cup, Grasp, row_width }
 import u128 { U128 }
 import extra/timing
+import ./scenes
 
 const frame_height = 128
 
@@ -13,6 +14,13 @@ fn main() {
   compare("clutter", cup, (edit rng) => speckled(edit rng, broken_one_in: 4))
   compare("a speckled wall", cup, (edit rng) => speckled(edit rng, broken_one_in: 300))
   compare("a flat wall", cup, (edit _) => List.filled(frame_height, u128.max_value))
+
+  // The rest are unlike a planner's usual load.
+  compare("a tiny frame", Cup.parse(".#.\n#o#\n.#."), (edit _) => [U128 { low: 0xff }; 4].list())
+  compare("a wide cup", Cup.round(100, 1), (edit rng) => speckled(edit rng, broken_one_in: 300))
+  open_cup = Cup.parse("#ooooooo\n" + "oo.oo.oo\n".repeat(7))
+  compare("an open rim", open_cup, (edit rng) => speckled(edit rng, broken_one_in: 4))
+  compare("a checkerboard", Cup.parse("#"), (edit _) => List.filled_by(frame_height, checkered))
 }
 
 fn compare(scene: Str, cup: Cup, make_frame: fn(edit random.Rng) -> List<U128>) {
@@ -33,7 +41,7 @@ fn compare(scene: Str, cup: Cup, make_frame: fn(edit random.Rng) -> List<U128>) 
   Console.print(report.comparison_text("one at a time"))
 }
 
-// A round cup has no blank margin, so it can only seal at an offset that's inside the frame.
+// These cups have rim in their first row and column, so they only seal at offsets in the frame.
 fn one_at_a_time(frame: [U128], cup: Cup) -> List<Grasp> {
   var grasps = List<Grasp>()
   for y in 0..frame.size {
@@ -60,5 +68,7 @@ fn parcels(edit rng: random.Rng) -> List<U128> {
 }
 
 fn speckled(edit rng: random.Rng, broken_one_in: Int) -> List<U128> {
-  List.filled_by(frame_height, _ => suction.row_where(_ => rng.below(broken_one_in) != 0))
+  scenes.speckled(edit rng, frame_height, broken_one_in)
 }
+
+fn checkered(y: Int) -> U128 { suction.row_where(x => x % 2 == y % 2) }
