@@ -79,14 +79,6 @@ pub inline fn next(row: U128, start: Int) -> Int {
   min(start + first(window(row, start)), row_width)
 }
 
-// Returns the column just past the rightmost cell that's set, or 0 if none is.
-pub inline fn end(row: U128) -> Int {
-  claim 0 <= result <= row_width
-  claim every column in result..row_width { not is_set(row, column) }
-
-  row.bit_width()
-}
-
 // Returns the row without its leftmost set cell.
 pub inline fn without_first(row: U128) -> U128 {
   claim every column in 0..row_width {
@@ -110,36 +102,6 @@ pub inline fn stretch_length(row: U128, start: Column) -> Int {
   claim is_stretch(row, start, result) and not is_set(row, start + result)
 
   next(without(u128.max_value, row), start) - start
-}
-
-spec fn marks_stretches(starts: U128, row: U128, length: Int) -> Bool {
-  every start: Int { is_set(starts, start) == is_stretch(row, start, length) }
-}
-
-// Returns the cells that begin a stretch of `length` set cells. Each step doubles the length that's
-// known to be set. The loop is counted so that it's unrolled, with a constant shift in each step.
-pub inline fn stretch_starts(row: U128, length: Span) -> U128 {
-  claim every start: Int { is_set(result, start) == is_stretch(row, start, length) }
-
-  var starts = row
-  for step in 0..6 {
-    // Each cell of `starts` vouches for 2^step cells, and never for more than were asked for.
-    invariant marks_stretches(starts, row, 1 << step) and 1 << step <= length
-
-    known = 1 << step
-    if length <= 2 * known { return lengthen(starts, row, known, length - known) }
-    starts = lengthen(starts, row, known, known)
-  }
-
-  lengthen(starts, row, 64, length - 64)
-}
-
-// Two stretches that touch or overlap make a longer one.
-inline fn lengthen(starts: U128, row: U128, known: Span, more: Int) -> U128 {
-  proved require 0 <= more <= known, marks_stretches(starts, row, known)
-  claim marks_stretches(result, row, known + more)
-
-  both(starts, window(starts, more))
 }
 
 // Counts the cells that are set.

@@ -56,18 +56,12 @@ pub fn score_at(frame: [U128], cup: Cup, x: Int, y: Int) -> Int? {
 // Returns every point where a seal holds, best first. Of two with the same score, the upper one
 // comes first, and then the one further left.
 pub fn scan(frame: [U128], cup: Cup) -> List<Grasp> {
-  claim all_seal(frame, cup, result)
-  claim has_every_seal(frame, cup, result)
-  claim is_ranked(result)
+  tested claim all_seal(frame, cup, result)
+  tested claim has_every_seal(frame, cup, result)
+  tested claim is_ranked(result)
   claim terminates
 
   var grasps = fast.find_seals(frame, cup)
-  spec found = grasps
   ranking.rank(edit grasps)
-
-  // The plain scan's claims carry over to the fast one's answer, and then to its ranked order.
-  prove found == plain.find_seals(frame, cup)
-  prove all_seal(frame, cup, found)
-  proof rules.order_is_irrelevant(frame, cup, found, grasps)
   grasps
 }

@@ -1,0 +1,129 @@
+// Tries a shape at every offset in a block of rows at once, with a vector lane for each row.
+//
+// A row's offsets are held as cells. Cell p, which is called a place, stands for the offset that
+// puts the shape's column `anchor` on the frame's column p.
+
+import u128 { U128 }
+import ./cells { Column, row_width }
+import ./halves { Halves }
+
+pub const block_height = 32
+
+// A set of places, in each of a block's rows.
+pub data Block { low: [u64; block_height], high: [u64; block_height] }
+
+pub inline fn Block.full() -> Block {
+  Block { low: [u64.max_value(); block_height], high: [u64.max_value(); block_height] }
+}
+
+pub inline fn Block.is_empty(self) -> Bool {
+  var any_row: u64 = 0
+  for k in 0..block_height { any_row |= @low[k] | @high[k] }
+  any_row == 0
+}
+
+type Growth = Int where 0 < it < 64
+type Distance = Int where -row_width < it < row_width
+
+// A stencil is a list of steps, which work on the cells that begin a flat stretch.
+// - `start` takes the cells under one of the shape's rows, which are stretches of one cell.
+// - `join` keeps those that are also flat under another row, which has the same pattern.
+// - `lengthen` keeps those whose stretch goes on for this many more cells.
+// - `keep` keeps the places that have a stretch this far to their right.
+pub type Step = start(Size) | join(Size) | lengthen(Growth) | keep(Distance)
+
+// Takes a shape's rows from its top and its bottom in turn. A cup is usually symmetric, so that
+// brings equal rows together, and they share their steps. Its longest runs then come first too,
+// which rule out the most places.
+pub fn stencil_of(shape: [U128], anchor: Column) -> List<Step> {
+  var steps = List<Step>(), first = 0
+  steps.reserve(4 * min(shape.size, row_width))
+  for turn in 0..shape.size {
+    pattern = shape[row_in_turn(shape, turn)]
+    if turn + 1 < shape.size and shape[row_in_turn(shape, turn + 1)] == pattern { continue }
+
+    // `known` is the length of the stretches. It can't shrink, so a shorter run starts again.
+    var known = row_width + 1, column = cells.first(pattern)
+    while column < row_width {
+      decreases row_width - column
+
+      length = cells.stretch_length(pattern, column)
+      if length < known {
+        steps.push(:start(row_in_turn(shape, first)))
+        for other in first + 1..=turn { steps.push(:join(row_in_turn(shape, other))) }
+        known = 1
+      }
+
+      // Two stretches that touch or overlap make a longer one.
+      while known < length {
+        more = min(min(known, length - known), 63)
+        steps.push(:lengthen(more))
+        known += more
+      }
+
+      steps.push(:keep(column - anchor))
+      column = cells.next(pattern, column + length)
+    }
+
+    first = turn + 1
+  }
+
+  steps
+}
+
+inline fn row_in_turn(shape: [U128], turn: Size) -> Size {
+  if turn % 2 == 0 { turn / 2 } else { shape.size - 1 - turn / 2 }
+}
+
+// Keeps the places where the stencil's shape lies flat. In the block's first row, the top of the
+// shape is on row `top` of the band.
+pub inline fn Block.keep_flat(edit self, stencil: [Step], band: Halves, top: Size) {
+  var starts = Block.full()
+  for step in stencil {
+    match step {
+      :start(row) => {
+        if @is_empty() { return }
+        starts = Block.full()
+        starts.keep_rows(band, top + row)
+      }
+      :join(row) => starts.keep_rows(band, top + row)
+      :lengthen(more) => starts.lengthen(more)
+      :keep(distance) => @keep_shifted(starts, distance)
+    }
+  }
+}
+
+inline fn Block.keep_rows(edit self, band: Halves, top: Int) {
+  if top > band.low.size - block_height { panic("a band has every row that's under the shape") }
+  (low, high) = (band.low[top..top + block_height], band.high[top..top + block_height])
+  for k in 0..block_height { @low[k] &= low[k] }
+  for k in 0..block_height { @high[k] &= high[k] }
+}
+
+inline fn Block.lengthen(edit self, more: Growth) {
+  for k in 0..block_height { @low[k] &= (@low[k] >> more) | (@high[k] <<% (64 - more)) }
+  for k in 0..block_height { @high[k] &= @high[k] >> more }
+}
+
+// Keeps each cell if `other` has the one that's `distance` to its right. Nothing wraps.
+inline fn Block.keep_shifted(edit self, other: Block, distance: Distance) {
+  Block { low, high } = other
+  if 0 <= distance < 64 {
+    for k in 0..block_height {
+      @low[k] &= (low[k] >> distance) | (high[k] <<% 1 <<% (63 - distance))
+    }
+
+    for k in 0..block_height { @high[k] &= high[k] >> distance }
+  } else if distance >= 64 {
+    for k in 0..block_height { @low[k] &= high[k] >> (distance - 64) }
+    for k in 0..block_height { @high[k] = 0 }
+  } else if distance > -64 {
+    for k in 0..block_height { @low[k] &= low[k] <<% -distance }
+    for k in 0..block_height {
+      @high[k] &= (high[k] <<% -distance) | (low[k] >> (64 + distance))
+    }
+  } else {
+    for k in 0..block_height { @low[k] = 0 }
+    for k in 0..block_height { @high[k] &= low[k] <<% (-distance - 64) }
+  }
+}
