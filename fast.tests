@@ -1,11 +1,6 @@
 // Compares the fast scan with the plain one, on inputs that are too large for the model.
 import sim
 import /bench/scenes
-import ./suction { scan }
-
-fn plain_scan(frame: [U128], cup: Cup) -> List<Grasp> {
-  plain.find_seals(frame, cup).sorted_by(grasp => -grasp.score)
-}
 
 fn stretch(start: Int, length: Int) -> U128 { u128.max_value.shr(128 - length).shl(start) }
 
@@ -42,13 +37,13 @@ fn any_shape(height: Int, most_runs: Int) -> List<U128> {
 test "a planner's frames" {
   set_time_limit(120s)
   cup = each(Cup.round(8, 1), Cup.round(16, 2), Cup.round(32, 3))
-  for frame in scenes.stream(6) { expect scan(frame, cup) == plain_scan(frame, cup) }
+  for frame in scenes.stream(6) { expect scan(frame, cup) == plain.scan(frame, cup) }
 }
 
 test "round cups of any size" (diameter: u8, spare_rows: u8) {
   cup = Cup.round(1 + Int(diameter) % 128, 1 + Sim.below(3))
   frame = any_frame(cup.rim.size - 1 + Int(spare_rows) % 70)
-  expect scan(frame, cup) == plain_scan(frame, cup)
+  expect scan(frame, cup) == plain.scan(frame, cup)
 }
 
 test "cups of any shape, whose inside may hang over any edge" (cup_rows: u8, frame_rows: u8) {
@@ -57,13 +52,13 @@ test "cups of any shape, whose inside may hang over any edge" (cup_rows: u8, fra
   shift = sim.one_of([0, 64])
   cup = Cup.new(rim.map(row => row.shl(shift)), any_shape(rim.size, most_runs: 3))
   frame = any_frame(Int(frame_rows) % 70)
-  expect scan(frame, cup) == plain_scan(frame, cup)
+  expect scan(frame, cup) == plain.scan(frame, cup)
 }
 
 test "tall frames, with a flaw in every row" {
   frame = List.filled_by(each(513, 514, 515, 1100), y => stretch(y * 7 % 128, 1).bit_not())
   cup = Cup.parse(each(".#.\n#o#\n.#.", "oo\no#\noo"))
-  expect scan(frame, cup) == plain_scan(frame, cup)
+  expect scan(frame, cup) == plain.scan(frame, cup)
 }
 
 test "a very tall cup, whose scores are too large for 16 bits" {
@@ -72,5 +67,11 @@ test "a very tall cup, whose scores are too large for 16 bits" {
   (rim[0], rim[599]) = (stretch(0, 1), stretch(126, 1))
   cup = Cup.new(rim, List.filled(600, u128.max_value))
   frame = List.filled_by(603, y => stretch(y % 128, 1 + y % 3).bit_not())
-  expect scan(frame, cup) == plain_scan(frame, cup)
+  expect scan(frame, cup) == plain.scan(frame, cup)
+}
+
+test "neighboring seals can score differently if the rim doesn't enclose the inside" {
+  frame = [stretch(each(0, 62, 63, 64, 65, 127), 1).bit_not(); 3]
+  cup = Cup.parse(each("#o", "o#", "#o.#", "#oo#\n.oo.", "#" + "o".repeat(127), "#o#"))
+  expect scan(frame, cup) == plain.scan(frame, cup)
 }

@@ -1,12 +1,39 @@
 // Counts flaws, which are the cells inside a rim that aren't flat. They're rare where a rim seals,
 // so taking them from the best score is quicker than counting the flat cells.
 
+import masks
+import u128 { U128 }
+import ./cells { Column, row_width }
 import ./halves { Halves }
+import ./patches { Patch, first_run }
 
-// Counts the flaws under the inside of a cup, whose top left corner is at column x of the band's
-// row `top`.
-pub inline fn count_flaws(band: Halves, inside: Halves, x: Int, top: Size) -> Int {
-  flaws_under_half(band, inside.low, x, top) + flaws_under_half(band, inside.high, x + 64, top)
+// The cells inside a cup's rim.
+//
+// It's enclosed if each run of the mask begins and ends with rim. Then neighboring seals in a row
+// have the same flaws, since each cell that's under only one of their masks is under a rim.
+pub type Inside { rows: Halves, anchor: Column, is_enclosed: Bool }
+
+pub fn Inside.new(inside: [U128], mask: [U128], anchor: Column) -> Inside {
+  var is_enclosed = true
+  for row, mask_row in mask {
+    is_enclosed &= cells.has_all(cells.both(mask_row.shl(1), mask_row.shr(1)), inside[row])
+  }
+
+  Inside { rows: Halves.of(inside, 0, inside.size.round_up(8)), anchor, is_enclosed }
+}
+
+// Splits a patch of seals by their flaws, and takes those from its score.
+pub inline fn Inside.score(self, patch: Patch, band: Halves, edit scored: List<Patch>) {
+  (row, left) = (Int(patch.start) / row_width, Int(patch.start) % row_width - @anchor)
+  var rest = patch.places
+  while rest != 0 {
+    x = left + masks.first_set_bit(rest)
+    after = if @is_enclosed { first_run(rest).1 } else { masks.clear_first_set_bit(rest) }
+    flaws =
+      flaws_under_half(band, @rows.low, x, row) + flaws_under_half(band, @rows.high, x + 64, row)
+    scored.push(Patch { ..patch, places: rest ^ after, score: patch.score - flaws })
+    rest = after
+  }
 }
 
 inline fn flaws_under_half(band: Halves, half: [u64], x: Int, top: Size) -> Int {

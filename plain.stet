@@ -3,9 +3,22 @@
 import u128 { U128 }
 import ./cells { is_set, row_width }
 import ./cups { Cup }
-import ./ranking { Grasp, is_in_reading_order }
+import ./ranking { Grasp, is_in_reading_order, is_ranked }
 import ./rules {
   all_seal, flat_count, has_every_seal, has_offset, flat_count_in_row, is_flat, lies_flat,
+}
+
+// Returns every point where a seal holds, ranked. The fast scan has to give the same answer.
+pub fn scan(frame: [U128], cup: Cup) -> List<Grasp> {
+  claim all_seal(frame, cup, result)
+  claim has_every_seal(frame, cup, result)
+  claim is_ranked(result)
+
+  var grasps = find_seals(frame, cup)
+  spec found = grasps
+  ranking.rank(edit grasps)
+  proof rules.order_is_irrelevant(frame, cup, found, grasps)
+  grasps
 }
 
 // Tries every offset at which the cup's rows overlap the frame, in reading order.

@@ -3,6 +3,7 @@
 // A row's offsets are held as cells. Cell p, which is called a place, stands for the offset that
 // puts the shape's column `anchor` on the frame's column p.
 
+import masks
 import u128 { U128 }
 import ./cells { Column, row_width }
 import ./halves { Halves }
@@ -20,6 +21,29 @@ pub inline fn Block.is_empty(self) -> Bool {
   var any_row: u64 = 0
   for k in 0..block_height { any_row |= @low[k] | @high[k] }
   any_row == 0
+}
+
+pub inline fn Block.remove(edit self, other: Block) {
+  for k in 0..block_height { @low[k] &= ~other.low[k] }
+  for k in 0..block_height { @high[k] &= ~other.high[k] }
+}
+
+// Visits each half of a row that has any places, in reading order. They're numbered from 0.
+pub inline fn Block.each_half(self, visit: fn(masks.Lane64, u64)) {
+  var words = [u64(0); 2 * block_height]
+  for k in 0..block_height {
+    words[2 * k] = @low[k]
+    words[2 * k + 1] = @high[k]
+  }
+
+  var left = masks.bitmask_x64(half => words[half] != 0)
+  while left != 0 {
+    decreases left
+
+    half = masks.first_set_bit(left)
+    visit(half, words[half])
+    left = masks.clear_first_set_bit(left)
+  }
 }
 
 type Growth = Int where 0 < it < 64

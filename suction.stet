@@ -61,7 +61,5 @@ pub fn scan(frame: [U128], cup: Cup) -> List<Grasp> {
   tested claim is_ranked(result)
   claim terminates
 
-  var grasps = fast.find_seals(frame, cup)
-  ranking.rank(edit grasps)
-  grasps
+  fast.scan(frame, cup)
 }
