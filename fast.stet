@@ -24,15 +24,16 @@ pub simd fn scan(frame: [U128], cup: Cup) -> List<Grasp> {
   inside_rows = List.filled_by(cup.rim.size, row => cells.without(cup.mask[row], cup.rim[row]))
   (rim_stencil, inside_stencil) = (stencil_of(cup.rim, anchor), stencil_of(inside_rows, anchor))
   inside = Inside.new(inside_rows, cup.mask, anchor)
-  score = cup.best_score()
 
   // Most seals have no flaw, and those are found in the order that they're ranked.
   var ranked = List<Patch>(), flawed = List<Patch>()
+  ranked.reserve(min(2 * frame.size, 1024))
+  flawed.reserve(min(frame.size, 512))
 
   // A tall frame is scanned a band at a time, so that only a small part of it is ever copied.
   for band_y in first_y..end_y by band_height {
     height = min(end_y - band_y, band_height)
-    band = Halves.of(frame, band_y, height + block_height + cup.rim.size + 8)
+    band = Halves.of(frame, band_y, height + block_height + cup.rim.size + flaws.rows_at_once)
     for top in 0..height by block_height {
       var sealed = Block.full()
       sealed.keep_flat(rim_stencil, band, top)
@@ -41,23 +42,16 @@ pub simd fn scan(frame: [U128], cup: Cup) -> List<Grasp> {
       flawless.keep_flat(inside_stencil, band, top)
       sealed.remove(flawless)
 
-      flawless.each_half((half, places) => {
-        ranked.push(Patch { places, start: u16(128 * top + 64 * half), band_y, score })
-      })
-
+      flawless.each_half((half, places) => ranked.push(Patch.new(places, band_y, top, half)))
       sealed.each_half((half, places) => {
-        inside.score(
-          Patch { places, start: u16(128 * top + 64 * half), band_y, score },
-          band,
-          edit flawed,
-        )
+        inside.split_by_flaws(Patch.new(places, band_y, top, half), band, edit flawed)
       })
     }
   }
 
-  flawed.sort_by_int(patch => ~patch.score)
-  ranked.append(flawed)
-  patches.grasps_of(ranked, anchor)
+  if not flawed.is_empty() { patches.add_ranked(edit ranked, flawed) }
+  if ranked.is_empty() { return [] }
+  patches.grasps_of(ranked, anchor, cup.best_score())
 }
 
 fn leftmost_column(rim: [U128]) -> Column {

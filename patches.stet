@@ -12,14 +12,41 @@ pub const band_height = 512
 // size.
 type Offset = Int where -(1 << 56) <= it <= 1 << 56
 
-// Some places in one half of a row, which all have the same score. Bit k of `places` is the place
-// numbered `start + k` in reading order, in the band that begins at row `band_y`.
-pub data Patch { places: u64, start: u16, band_y: Offset, score: Int }
+// Some places in one half of a row, which all have the same number of flaws. Bit k of `places` is
+// the place numbered `start + k` in reading order, in the band that begins at row `band_y`.
+pub data Patch { places: u64, start: u16, band_y: Offset, flaws: Size }
+
+// Makes a patch with no flaws. `half` counts halves of rows, from the start of the band's row
+// `top`.
+pub inline fn Patch.new(places: u64, band_y: Offset, top: Size, half: Size) -> Patch {
+  Patch { places, start: u16(128 * top + 64 * half), band_y, flaws: 0 }
+}
 
 // Splits the first run of set bits from the rest.
 pub inline fn first_run(bits: u64) -> (u64, u64) {
   rest = bits & (bits +% (bits & (0 -% bits)))
   (bits ^ rest, rest)
+}
+
+// Adds patches to the end of `ranked`, from the fewest flaws to the most. Ties keep their order.
+pub fn add_ranked(edit ranked: List<Patch>, patches: [Patch]) {
+  hint.no_inline()
+
+  // The patches with each number of flaws form a chain, which ends at `patches.size`.
+  var most_flaws: Size = 0
+  for patch in patches { most_flaws = max(most_flaws, patch.flaws) }
+  var firsts = List<Size>.filled(most_flaws + 1, patches.size)
+  var next = List<Size>.filled(patches.size, 0)
+  for i, patch in reverse patches { next[i] = replace(edit firsts[patch.flaws], i) }
+
+  ranked.reserve(patches.size)
+  for first in firsts {
+    var i = first
+    while i < patches.size {
+      ranked.push(patches[i])
+      i = next[i]
+    }
+  }
 }
 
 // The number of grasps that are written by one pass of vector code.
@@ -33,45 +60,61 @@ const batch_size = 1024
 // Runs have any length, so writing them straight to the result would take a branch that's hard to
 // predict for each. Their places' numbers are listed first, which is 12 times less to store, so
 // each run can store as many as the longest would, and the next overwrites the excess.
-pub simd fn grasps_of(patches: [Patch], anchor: Column) -> List<Grasp> {
-  var grasps = List<Grasp>(), numbers = [u16(0); batch_size + 64], count = 0
+pub simd fn grasps_of(patches: [Patch], anchor: Column, best_score: Int) -> List<Grasp> {
+  hint.no_inline()
+
+  var grasps = List<Grasp>(), numbers = [u16(0); batch_size + 128], done = 0
   grasps.reserve_exact(patches.sum(patch => patch.places.count_ones()) + lanes)
-  for i, patch in patches {
-    var rest = patch.places
-    while rest != 0 {
-      first = patch.start +% u16(masks.first_set_bit(rest))
-      (run, after) = first_run(rest)
-      edit spare = numbers[count..count + 64]
-      for k in 0..64 { spare[k] = first +% u16(k) }
-      count += run.count_ones()
-      rest = after
+  while done < patches.size {
+    Patch { band_y, flaws, .. } = patches[done]
+    var count = 0
+    loop {
+      while count < batch_size
+          and patches.get(done) is some(patch)
+          and patch.flaws == flaws
+          and patch.band_y == band_y {
+        count += patch.list_places(edit numbers[count..count + 128])
+        done += 1
+      }
 
       // Whole batches keep the result's vectors aligned as its first is, which is much faster.
-      if count >= batch_size {
-        write(edit grasps, numbers, batch_size, patch, anchor)
-        numbers.copy_items(batch_size, 0, 64)
-        count -= batch_size
-      }
-    }
-
-    if not (patches.get(i + 1) is some(next)
-        and next.score == patch.score
-        and next.band_y == patch.band_y) {
-      write(edit grasps, numbers, count, patch, anchor)
-      count = 0
+      write(edit grasps, numbers, min(count, batch_size), anchor, band_y, best_score - flaws)
+      if count < batch_size { break }
+      numbers.copy_items(batch_size, 0, 64)
+      count -= batch_size
     }
   }
 
   grasps
 }
 
-// Adds a grasp for each of the first `count` places, which have this patch's band and score.
-simd fn write(edit grasps: List<Grasp>, numbers: [u16], count: Size, patch: Patch, anchor: Column) {
+// Stores the numbers of the patch's places, followed by junk, and returns how many it has.
+inline fn Patch.list_places(self, edit numbers: [u16]) -> Int {
+  var rest = @places, count = 0
+  loop {
+    first = @start +% u16(masks.first_set_bit(rest))
+    (run, after) = first_run(rest)
+    edit spare = numbers[count..count + 64]
+    for k in 0..64 { spare[k] = first +% u16(k) }
+    count += run.count_ones()
+    if after == 0 { return count }
+    rest = after
+  }
+}
+
+// Adds a grasp for each of the first `count` places, which are in the band that begins at `band_y`.
+simd fn write(
+  edit grasps: List<Grasp>,
+  numbers: [u16],
+  count: Size,
+  anchor: Column,
+  band_y: Offset,
+  score: Int,
+) {
   require count <= batch_size, numbers.size >= batch_size + lanes
 
   hint.no_inline()
 
-  Patch { band_y, score, .. } = patch
   size = grasps.size + count
   for at in 0..count by lanes {
     // These have to be whole vectors of their own, or the pushes aren't vectorized.
