@@ -19,13 +19,17 @@ pub data Patch { places: u64, start: u16, band_y: Offset, flaws: Size }
 // Makes a patch with no flaws. `half` counts halves of rows, from the start of the band's row
 // `top`.
 pub inline fn Patch.new(places: u64, band_y: Offset, top: Size, half: Size) -> Patch {
+  require 2 * top + half < 2 * band_height
+
   Patch { places, start: u16(128 * top + 64 * half), band_y, flaws: 0 }
 }
 
 // Splits the first run of set bits from the rest.
-pub inline fn first_run(bits: u64) -> (u64, u64) {
-  rest = bits & (bits +% (bits & (0 -% bits)))
-  (bits ^ rest, rest)
+pub inline fn first_run(word: u64) -> (u64, u64) {
+  claim result.0.count_ones() + result.1.count_ones() == word.count_ones() by bits
+
+  rest = word & (word +% (word & (0 -% word)))
+  (word ^ rest, rest)
 }
 
 // Adds patches to the end of `ranked`, from the fewest flaws to the most. Ties keep their order.
@@ -37,12 +41,19 @@ pub fn add_ranked(edit ranked: List<Patch>, patches: [Patch]) {
   for patch in patches { most_flaws = max(most_flaws, patch.flaws) }
   var firsts = List<Size>.filled(most_flaws + 1, patches.size)
   var next = List<Size>.filled(patches.size, 0)
-  for i, patch in reverse patches { next[i] = replace(edit firsts[patch.flaws], i) }
+  for i, patch in reverse patches {
+    invariant every first in firsts { first >= i }
+    invariant every j in i..patches.size { next[j] > j }
+
+    next[i] = replace(edit firsts[patch.flaws], i)
+  }
 
   ranked.reserve(patches.size)
   for first in firsts {
     var i = first
     while i < patches.size {
+      decreases patches.size - i
+
       ranked.push(patches[i])
       i = next[i]
     }
@@ -61,6 +72,8 @@ const batch_size = 1024
 // predict for each. Their places' numbers are listed first, which is 12 times less to store, so
 // each run can store as many as the longest would, and the next overwrites the excess.
 pub simd fn grasps_of(patches: [Patch], anchor: Column, best_score: Int) -> List<Grasp> {
+  require best_score >= 0
+
   hint.no_inline()
 
   var grasps = List<Grasp>(), numbers = [u16(0); batch_size + 128], done = 0
@@ -92,6 +105,8 @@ pub simd fn grasps_of(patches: [Patch], anchor: Column, best_score: Int) -> List
 inline fn Patch.list_places(self, edit numbers: [u16]) -> Int {
   var rest = @places, count = 0
   loop {
+    invariant count + rest.count_ones() <= 64
+
     first = @start +% u16(masks.first_set_bit(rest))
     (run, after) = first_run(rest)
     edit spare = numbers[count..count + 64]

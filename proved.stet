@@ -1,4 +1,5 @@
-// What must never happen to a planner, proved of the package's public functions. This file has no
+// What must never happen to a planner, claimed of the package's public functions. The claims on
+// `scan` are only tested until the fast scan is proved to match the plain one. This file has no
 // "pub module" line, so the package's users can't import it.
 
 import u128 { U128 }
@@ -9,7 +10,7 @@ import ./suction { Cup, scan, score_at, seal_holds }
 // The arm is never sent where a rim cell is over an edge, or on a cell whose bit is clear.
 pub proof fn no_grasp_leaks(frame: [U128], cup: Cup, row: Size, column: Size) {
   require row < cup.rim.size, column < 128, cup.rim[row].shr(column).low & 1 == 1
-  claim every grasp in scan(frame, cup) {
+  tested claim every grasp in scan(frame, cup) {
     0 <= grasp.x + column < 128
       and 0 <= grasp.y + row < frame.size
       and frame[grasp.y + row].shr(grasp.x + column).low & 1 == 1
@@ -21,14 +22,14 @@ pub proof fn no_grasp_leaks(frame: [U128], cup: Cup, row: Size, column: Size) {
 pub proof fn no_point_is_offered_twice(frame: [U128], cup: Cup) {
   spec grasps = scan(frame, cup)
 
-  claim every j in 0..grasps.size {
+  tested claim every j in 0..grasps.size {
     every i in 0..j { grasps[i].x != grasps[j].x or grasps[i].y != grasps[j].y }
   }
 }
 
 // If a seal holds anywhere, the scan's first point scores at least as much.
 pub proof fn the_first_point_is_the_best(frame: [U128], cup: Cup, x: Int, y: Int) {
-  claim if score_at(frame, cup, x, y) is some(score) {
+  tested claim if score_at(frame, cup, x, y) is some(score) {
     scan(frame, cup).size > 0 and scan(frame, cup)[0].score >= score
   }
 }

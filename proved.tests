@@ -1,0 +1,23 @@
+// Generated frames seldom seal, so this tries what's claimed of `scan` on a planner's frames.
+import /bench/scenes
+
+test "no grasp leaks or is offered twice, and no point scores more than the first" {
+  set_time_limit(120s)
+  frame = scenes.stream(6)[each(0, 2, 5)]
+  cup = each(Cup.round(8, 1), Cup.parse("o#o\nooo"))
+  grasps = scan(frame, cup)
+  for grasp in grasps {
+    for row, rim in cup.rim {
+      under_rim = rim.shl(max(grasp.x, 0)).shr(max(-grasp.x, 0))
+      expect under_rim.count_ones() == rim.count_ones()
+      expect (frame.get(grasp.y + row) else u128.zero).bit_and(under_rim) == under_rim
+    }
+  }
+
+  expect Set.of(grasps.map(grasp => (grasp.x, grasp.y))).size == grasps.size
+  for y in 0..frame.size {
+    for x in -1..row_width {
+      if score_at(frame, cup, x, y) is some(score) { expect grasps[0].score >= score }
+    }
+  }
+}
