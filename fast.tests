@@ -75,3 +75,9 @@ test "neighboring seals can score differently if the rim doesn't enclose the ins
   cup = Cup.parse(each("#o", "o#", "#o.#", "#oo#\n.oo.", "#" + "o".repeat(127), "#o#"))
   expect scan(frame, cup) == plain.scan(frame, cup)
 }
+
+test "a half row of many seals keeps its order, whether they have few flaws or many" {
+  cup = Cup.parse("#ooooooo\n" + "oooooooo\n".repeat(each(3, 4, 8, 15)))
+  frame = List.filled_by(3, y => cells.row_where(x => (x * x + y) % 7 != 1))
+  expect scan(frame, cup) == plain.scan(frame, cup)
+}

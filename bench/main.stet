@@ -21,6 +21,11 @@ fn main() {
   open_cup = Cup.parse("#ooooooo\n" + "oo.oo.oo\n".repeat(7))
   compare("an open rim", open_cup, (edit rng) => speckled(edit rng, broken_one_in: 4))
   compare("a checkerboard", Cup.parse("#"), (edit _) => List.filled_by(frame_height, checkered))
+  compare(
+    "a flaw at each seal",
+    Cup.parse("#o"),
+    (edit _) => List.filled_by(frame_height, checkered),
+  )
 }
 
 fn compare(scene: Str, cup: Cup, make_frame: fn(edit random.Rng) -> List<U128>) {
