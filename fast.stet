@@ -11,6 +11,8 @@ import ./plain
 import ./ranking { Grasp }
 import ./stencil { Block, block_height, stencil_of }
 
+// Finds where the rim lies flat, and then where the inside does too. Only the seals that are left
+// have flaws to count.
 pub simd fn scan(frame: [U128], cup: Cup) -> List<Grasp> {
   tested claim same as plain.scan
 

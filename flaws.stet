@@ -90,7 +90,7 @@ inline fn Inside.count_each(self, patch: Patch, band: Halves, visit: fn(u64, Siz
 inline fn count_flaws(band: Halves, shape: [u64], x: Int, top: Size) -> Int {
   if top > band.low.size - shape.size { panic("a band has every row that's under the cup") }
 
-  // Rotating the row takes no branch on x. The cells that wrapped around are then left out.
+  // Rotating the row takes no branch on x. The cells that wrapped around then count as not flat.
   (low, high) = (band.low[top..top + shape.size], band.high[top..top + shape.size])
   (left, right) = if x & 64 == 0 { (low, high) } else { (high, low) }
   shift = x & 63

@@ -42,6 +42,7 @@ pub fn add_ranked(edit ranked: List<Patch>, patches: [Patch]) {
   var firsts = List<Size>.filled(most_flaws + 1, patches.size)
   var next = List<Size>.filled(patches.size, 0)
   for i, patch in reverse patches {
+    // Every link leads to a later patch, so each chain ends.
     invariant every first in firsts { first >= i }
     invariant every j in i..patches.size { next[j] > j }
 

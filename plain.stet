@@ -17,6 +17,8 @@ pub fn scan(frame: [U128], cup: Cup) -> List<Grasp> {
   var grasps = find_seals(frame, cup)
   spec found = grasps
   ranking.rank(edit grasps)
+
+  // Ranking only reorders the grasps, so what's claimed of those that were found still holds.
   proof rules.order_is_irrelevant(frame, cup, found, grasps)
   grasps
 }

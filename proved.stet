@@ -16,6 +16,7 @@ pub proof fn no_grasp_leaks(frame: [U128], cup: Cup, row: Size, column: Size) {
       and frame[grasp.y + row].shr(grasp.x + column).low & 1 == 1
   }
 
+  // This ties the bit to the rules' terms, which the claim needs once it's proved again.
   prove is_set(cup.rim[row], column)
 }
 
