@@ -39,25 +39,37 @@ cells inside it. A grasp's `x` and `y` say where the top left corner of the cup'
 To see a cup placed on a carton, run `stet build demo/main.stet -o tmp/demo && tmp/demo`.
 
 ## Speed
-The scan tests each stretch of the rim against all of a row's offsets at once, and leaves the row as
-soon as none is left. These times are for 128 rows and a cup of 24 cells across, on one x86-64 core.
-To measure your own, run `stet build bench/main.stet -o tmp/bench && tmp/bench`.
+The scan tests the rim against 32 rows of offsets at once, and leaves them as soon as none is left.
+It scores and ranks whole runs of neighboring seals, and then writes the grasps with vector stores.
+
+These times are from one x86-64 core with AVX-512. A planner that scans 20,000 frames of 96 to 480
+rows with three cups, and reads all 286 million grasps, takes 0.48 s and 4 MB. Nearly a third of that
+time is its own reading, and with only AVX2 it takes 0.63 s. To measure your own, run
+`stet build bench/planner.stet -o tmp/planner && tmp/planner`.
+
+The table is for 128 rows and a cup of 24 cells across. It comes from bench/main.stet, which also
+times some unusual frames and cups.
 
 | Frame | Grasps | `scan` | `score_at` on each offset |
 |-|-:|-:|-:|
-| Clutter | 0 | 2.4 µs | 66 µs |
-| Three parcels | 532 | 24 µs | 117 µs |
-| A flat wall | 11,025 | 66 µs | 895 µs |
-| A speckled wall | 6,997 | 156 µs | 759 µs |
+| Clutter | 0 | 0.5 µs | 40 µs |
+| Three parcels | 532 | 1.6 µs | 74 µs |
+| A flat wall | 11,025 | 5.3 µs | 561 µs |
+| A speckled wall | 6,997 | 16 µs | 485 µs |
+
+A cup whose rim doesn't enclose its inside gains less, since each point with a broken cell under it
+is then scored by itself.
 
 ## What's proved
 These hold for every frame and every cup. rules.stet states the terms cell by cell.
-- A seal holds exactly when every rim cell is on a flat cell inside the frame, so nothing wraps.
-- `scan` returns every offset where a seal holds, once each, and no others, in the order above.
-- It gives exactly the offsets, scores and order of testing each offset in turn (plain.stet).
-- A score is the number of flat cells under the mask, and no other cell can change it.
+- `seal_holds` is true exactly when every rim cell is on a flat cell inside the frame, so nothing
+  wraps.
+- `score_at` gives the number of flat cells under the mask, and no other cell can change it.
+- Testing each offset in turn (plain.stet) finds every offset where a seal holds, once each, and no
+  others, with those scores and in the order above.
 - `Cup.new` keeps the rim that it's given, and its mask is that rim and the inside.
 - `seal_holds` and `score_at` never panic, at any offset, and `scan` always ends.
 
-Reading drawings, `row_where` and the shapes of round cups are only tested. The tests also compare
-`scan` with a separate model that uses no bit operations.
+**That `scan` gives the same offsets, scores and order is only tested.** The tests compare it with
+plain.stet on a planner's frames and on generated frames and cups, and with a separate model that
+uses no bit operations. Reading drawings, `row_where` and the shapes of round cups are only tested too.
