@@ -1,7 +1,6 @@
 // Counts flaws, which are the cells inside a rim that aren't flat. They're rare where a rim seals,
 // so taking them from the best score is quicker than counting the flat cells.
 
-import hint
 import masks
 import u128 { U128 }
 import ./cells { Column, row_width }
@@ -49,8 +48,6 @@ pub inline fn Inside.split_by_flaws(self, patch: Patch, band: Halves, edit parts
 // A patch for each of many short runs would take more memory than their grasps do, so this gathers
 // those that have the same count.
 simd fn Inside.split_and_merge(self, patch: Patch, band: Halves, edit parts: List<Patch>) {
-  hint.no_inline()
-
   var places_with = [u64(0); 64], counts: u64 = 0
   @count_each(patch, band, (places, flaws) => {
     if flaws < 64 {

@@ -1,6 +1,5 @@
 // Grasps are found and ranked in patches, which are far fewer, and only then written out.
 
-import hint
 import masks
 import ./cells { Column }
 import ./ranking { Grasp }
@@ -34,8 +33,6 @@ pub inline fn first_run(word: u64) -> (u64, u64) {
 
 // Adds patches to the end of `ranked`, from the fewest flaws to the most. Ties keep their order.
 pub fn add_ranked(edit ranked: List<Patch>, patches: [Patch]) {
-  hint.no_inline()
-
   // The patches with each number of flaws form a chain, which ends at `patches.size`.
   var most_flaws: Size = 0
   for patch in patches { most_flaws = max(most_flaws, patch.flaws) }
@@ -74,8 +71,6 @@ const batch_size = 1024
 // each run can store as many as the longest would, and the next overwrites the excess.
 pub simd fn grasps_of(patches: [Patch], anchor: Column, best_score: Int) -> List<Grasp> {
   require best_score >= 0
-
-  hint.no_inline()
 
   var grasps = List<Grasp>(), numbers = [u16(0); batch_size + 128], done = 0
   grasps.reserve_exact(patches.sum(patch => patch.places.count_ones()) + lanes)
@@ -128,8 +123,6 @@ simd fn write(
   score: Int,
 ) {
   require count <= batch_size, numbers.size >= batch_size + lanes
-
-  hint.no_inline()
 
   size = grasps.size + count
   for at in 0..count by lanes {
