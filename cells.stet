@@ -17,6 +17,8 @@ pub spec fn is_set(row: U128, column: Int) -> Bool {
 
 // Builds a row by asking about each of its columns.
 pub inline fn row_where(test: fn(Column) -> Bool) -> U128 {
+  claim every column in 0..row_width { is_set(result, column) == test(column) }
+
   U128 { low: masks.bitmask_x64(k => test(k)), high: masks.bitmask_x64(k => test(k + 64)) }
 }
 

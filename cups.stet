@@ -43,8 +43,25 @@ pub fn Cup.new(rim: [U128], inside: [U128]) -> Cup fails CupError {
 
 // Reads a cup from a drawing, in which '#' is the rim, 'o' is inside it and '.' is neither.
 pub fn Cup.parse(text: Str) -> Cup fails DrawingError | CupError {
+  spec lines = text.lines()
+
+  claim succeeds == (drawing.is_valid(text, "#o.") and any line in lines { line.has('#') })
+  claim if succeeds { drawing.shows(text, '#', result.rim) }
+  claim if succeeds {
+    every row, line in lines {
+      every column in 0..cells.row_width {
+        is_set(result.mask[row], column)
+          == (column < line.size and (line[column] == '#' or line[column] == 'o'))
+      }
+    }
+  }
+
+  claim never panics
+
   drawing.check(text, allowed: "#o.")
-  Cup.new(drawing.rows_with(text, '#'), drawing.rows_with(text, 'o'))
+  rim = drawing.rows_with(text, '#')
+  proof drawing.blank_rows_show_nothing(text, '#', rim)
+  Cup.new(rim, drawing.rows_with(text, 'o'))
 }
 
 // Makes a round cup. If the rim is wide enough to reach the middle, the cup is all rim. A rim

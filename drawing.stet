@@ -1,7 +1,7 @@
 // Reads rows of cells from text, which has a line for each row and a character for each cell.
 
 import u128 { U128 }
-import ./cells
+import ./cells { is_set }
 
 // Each case has the row, and then any column. They count from 0, as offsets do.
 pub type DrawingError = too_wide(Int) | unknown_symbol(Int, Int)
@@ -15,8 +15,26 @@ pub DrawingError is Shown {
   }
 }
 
+// Whether every line fits in a row, and has only the allowed symbols.
+pub spec fn is_valid(text: Str, allowed: Str) -> Bool {
+  every line in text.lines() {
+    line.size <= cells.row_width and every symbol in line.bytes { allowed.bytes.has(symbol) }
+  }
+}
+
+// Whether there's a row for each line, whose cells are set just where the line has this symbol.
+pub spec fn shows(text: Str, symbol: u8, rows: [U128]) -> Bool {
+  rows.size == text.lines().size and every row, line in text.lines() {
+    every column in 0..cells.row_width {
+      is_set(rows[row], column) == (column < line.size and line[column] == symbol)
+    }
+  }
+}
+
 // Fails unless every row fits, and has only the allowed symbols.
 pub fn check(text: Str, allowed: Str) fails DrawingError {
+  claim succeeds == is_valid(text, allowed)
+
   for row, line in text.lines() {
     if line.bytes.find_where(symbol => not allowed.bytes.has(symbol)) is some(column) {
       fail :unknown_symbol(row, column)
@@ -28,5 +46,15 @@ pub fn check(text: Str, allowed: Str) fails DrawingError {
 
 // Returns a row for each line, with the cells set that show this symbol.
 pub fn rows_with(text: Str, symbol: u8) -> List<U128> {
+  claim shows(text, symbol, result)
+
   text.lines().map(line => cells.row_where(column => line.get(column) == symbol))
+}
+
+pub proof fn blank_rows_show_nothing(text: Str, symbol: u8, rows: [U128]) {
+  require shows(text, symbol, rows), every line in text.lines() { line.size <= cells.row_width }
+  claim every row, line in text.lines() { (rows[row] != u128.zero) == line.has(symbol) }
+
+  prove every row in rows { row == u128.zero or is_set(row, cells.first(row)) }
+  prove every column in 0..cells.row_width { not is_set(u128.zero, column) }
 }

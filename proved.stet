@@ -7,6 +7,14 @@ import ./cells { is_set, row_width }
 import ./rules { flat_count, flat_count_in_row, is_flat, lies_flat }
 import ./suction { Cup, scan, score_at, seal_holds }
 
+// `row_where` puts each answer in its own column's bit. The table stands for any caller's function.
+pub fn no_cell_is_misplaced(answers: [Bool; row_width]) -> U128 {
+  claim every column in 0..128 { (result.shr(column).low & 1 == 1) == answers[column] }
+  claim never panics
+
+  suction.row_where(column => answers[column])
+}
+
 // The arm is never sent where a rim cell is over an edge, or on a cell whose bit is clear.
 pub proof fn no_grasp_leaks(frame: [U128], cup: Cup, row: Size, column: Size) {
   require row < cup.rim.size, column < 128, cup.rim[row].shr(column).low & 1 == 1

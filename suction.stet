@@ -8,7 +8,7 @@ pub module
 must only panic explicitly
 
 import u128 { U128 }
-import ./cells
+import ./cells { is_set }
 import ./cups
 import ./drawing
 import ./fast
@@ -27,11 +27,19 @@ pub type DrawingError = drawing.DrawingError
 pub type Grasp = ranking.Grasp
 
 // Builds one row of a frame by asking whether each of its cells is flat.
-pub fn row_where(is_flat: fn(Column) -> Bool) -> U128 { cells.row_where(is_flat) }
+pub fn row_where(is_flat: fn(Column) -> Bool) -> U128 {
+  claim every column in 0..row_width { is_set(result, column) == is_flat(column) }
+
+  cells.row_where(is_flat)
+}
 
 // Reads a frame from a drawing with a line for each row, in which '#' is a flat cell and '.' is
 // any other. The cells past the end of a line aren't flat.
 pub fn parse_frame(text: Str) -> List<U128> fails DrawingError {
+  claim succeeds == drawing.is_valid(text, "#.")
+  claim if succeeds { drawing.shows(text, '#', result) }
+  claim never panics
+
   drawing.check(text, allowed: "#.")
   drawing.rows_with(text, '#')
 }
