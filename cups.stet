@@ -68,16 +68,70 @@ pub fn Cup.parse(text: Str) -> Cup fails DrawingError | CupError {
 // that's one cell wide has cells that only touch at a corner, and a diagonal crack can pass between
 // them unnoticed, so make it two cells wide if that matters.
 pub fn Cup.round(diameter: Span, rim_width: Span) -> Cup {
+  claim result.rim.size == diameter
+  claim every row in 0..diameter {
+    every column in 0..cells.row_width {
+      is_set(result.mask[row], column) == is_in_circle(diameter, 0, column, row)
+        and is_set(result.rim[row], column)
+          == (is_in_circle(diameter, 0, column, row)
+            and not is_in_circle(diameter, rim_width, column, row))
+    }
+  }
+
+  claim never panics
+
   inside = disc(diameter, margin: rim_width)
   whole = disc(diameter, margin: 0)
   rim = List.filled_by(diameter, row => cells.without(whole[row], inside[row]))
-  Cup.new(rim, inside) catch _ { panic("a disc's outermost cells are always on its rim") }
+  proof margins_nest(diameter, rim_width)
+  proof top_is_rim(diameter, rim_width)
+  prove is_set(rim[0], diameter / 2)
+  Cup.new(rim, inside) catch _ { never }
+}
+
+// Whether a cell's center is at least `margin` inside the circle that fills a square. No cell is,
+// once the margin reaches the middle.
+pub spec fn is_in_circle(side: Int, margin: Int, column: Int, row: Int) -> Bool {
+  opaque
+
+  2 * margin < side
+    and square(2 * column + 1 - side) + square(2 * row + 1 - side) <= square(side - 2 * margin)
+}
+
+pub spec fn square(n: Int) -> Int { n * n }
+
+proof fn margins_nest(side: Span, margin: Span) {
+  claim every row in 0..side {
+    every column in 0..cells.row_width {
+      if is_in_circle(side, margin, column, row) { is_in_circle(side, 0, column, row) }
+    }
+  }
+}
+
+pub proof fn neighbors_are_in_the_circle(side: Span, margin: Span, column: Int, row: Int) {
+  claim if is_in_circle(side, margin, column, row) {
+    0 < row < side - 1
+      and 0 < column < side - 1
+      and is_in_circle(side, 0, column, row - 1)
+      and is_in_circle(side, 0, column, row + 1)
+      and is_in_circle(side, 0, column - 1, row)
+      and is_in_circle(side, 0, column + 1, row)
+  }
+}
+
+proof fn top_is_rim(side: Span, margin: Span) {
+  claim is_in_circle(side, 0, side / 2, 0) and not is_in_circle(side, margin, side / 2, 0)
 }
 
 // The cells of a square whose centers are at least `margin` inside the circle that fills it.
 fn disc(side: Span, margin: Size) -> List<U128> {
   require margin <= cells.row_width
   claim result.size == side
+  claim every row in 0..side {
+    every column in 0..cells.row_width {
+      is_set(result[row], column) == is_in_circle(side, margin, column, row)
+    }
+  }
 
   // Lengths are in half cells, so that every center is a whole number from the middle.
   radius = side - 2 * margin

@@ -4,8 +4,9 @@
 
 import u128 { U128 }
 import ./cells { is_set, row_width }
+import ./cups
 import ./rules { flat_count, flat_count_in_row, is_flat, lies_flat }
-import ./suction { Cup, scan, score_at, seal_holds }
+import ./suction { Column, Cup, Span, scan, score_at, seal_holds }
 
 // `row_where` puts each answer in its own column's bit. The table stands for any caller's function.
 pub fn no_cell_is_misplaced(answers: [Bool; row_width]) -> U128 {
@@ -13,6 +14,23 @@ pub fn no_cell_is_misplaced(answers: [Bool; row_width]) -> U128 {
   claim never panics
 
   suction.row_where(column => answers[column])
+}
+
+// Air can't get straight into a round cup: each cell inside it has the cup on all four sides.
+pub proof fn a_round_rim_has_no_gap(diameter: Span, rim_width: Span, row: Size, column: Column) {
+  spec cup = Cup.round(diameter, rim_width)
+
+  require row < diameter
+
+  claim if is_set(cup.mask[row], column) and not is_set(cup.rim[row], column) {
+    0 < row < diameter - 1
+      and is_set(cup.mask[row - 1], column)
+      and is_set(cup.mask[row + 1], column)
+      and is_set(cup.mask[row], column - 1)
+      and is_set(cup.mask[row], column + 1)
+  }
+
+  cups.neighbors_are_in_the_circle(diameter, rim_width, column, row)
 }
 
 // The arm is never sent where a rim cell is over an edge, or on a cell whose bit is clear.
