@@ -10,6 +10,10 @@ pub spec fn is_flat(frame: [U128], x: Int, y: Int) -> Bool {
   0 <= x < row_width and 0 <= y < frame.size and is_set(frame[y], x)
 }
 
+pub spec fn row_or_blank(rows: [U128], y: Int) -> U128 {
+  if 0 <= y < rows.size { rows[y] } else { u128.zero }
+}
+
 // Whether every cell of a shape is on a flat cell, when its top left corner is at (x, y).
 pub spec fn lies_flat(frame: [U128], shape: [U128], x: Int, y: Int) -> Bool {
   every row in 0..shape.size {

@@ -3,27 +3,44 @@
 // A row's offsets are held as cells. Cell p, which is called a place, stands for the offset that
 // puts the shape's column `anchor` on the frame's column p.
 
+part proofs/stencil
+
 import masks
 import u128 { U128 }
-import ./cells { Column, row_width }
+import ./cells { Column, is_set, row_width }
 import ./halves { Halves }
+import ./rules { is_flat, lies_flat, row_or_blank }
 
 pub const block_height = 32
 
 // A set of places, in each of a block's rows.
 pub data Block { low: [u64; block_height], high: [u64; block_height] }
 
+pub spec fn Block.has(self, place: Int, row: Int) -> Bool {
+  0 <= row < block_height and is_set(U128 { low: @low[row], high: @high[row] }, place)
+}
+
 pub inline fn Block.full() -> Block {
+  claim every row in 0..block_height, place in 0..row_width { result.has(place, row) }
+
   Block { low: [u64.max_value(); block_height], high: [u64.max_value(); block_height] }
 }
 
 pub inline fn Block.is_empty(self) -> Bool {
+  claim if result {
+    every row in 0..block_height, place in 0..row_width { not @has(place, row) }
+  }
+
   var any_row: u64 = 0
   for k in 0..block_height { any_row |= @low[k] | @high[k] }
   any_row == 0
 }
 
 pub inline fn Block.remove(edit self, other: Block) {
+  claim every row in 0..block_height, place in 0..row_width {
+    @has(place, row) == ((old self).has(place, row) and not other.has(place, row))
+  }
+
   for k in 0..block_height { @low[k] &= ~other.low[k] }
   for k in 0..block_height { @high[k] &= ~other.high[k] }
 }
@@ -60,26 +77,62 @@ pub type Step = start(Size) | join(Size) | lengthen(Growth) | keep(Distance)
 // brings equal rows together, and they share their steps. Its longest runs then come first too,
 // which rule out the most places.
 pub fn stencil_of(shape: [U128], anchor: Column) -> List<Step> {
+  claim is_stencil_of(result, shape, anchor)
+
   var steps = List<Step>(), first = 0
   steps.reserve(4 * min(shape.size, row_width))
   for turn in 0..shape.size {
+    invariant 0 <= first <= turn and (first == turn or turn < shape.size)
+    invariant steps.size == 0 or steps[0] is :start(_)
+    invariant every row in 0..shape.size {
+      if first <= turn_of(shape, row) <= turn { shape[row] == shape[row_in_turn(shape, first)] }
+    }
+
+    invariant every cell: Cell {
+      is_tested(steps, cell.right, cell.down)
+        == (is_set(row_or_blank(shape, cell.down), anchor + cell.right)
+          and turn_of(shape, cell.down) < first)
+    }
+
     pattern = shape[row_in_turn(shape, turn)]
     if turn + 1 < shape.size and shape[row_in_turn(shape, turn + 1)] == pattern { continue }
 
     // `known` is the length of the stretches. It can't shrink, so a shorter run starts again.
     var known = row_width + 1, column = cells.first(pattern)
     while column < row_width {
+      invariant steps.size == 0 or steps[0] is :start(_)
+      invariant known > row_width
+        or steps.size > 0 and has_stretch(steps, shape, first, turn + 1, known)
+      invariant column == row_width or is_set(pattern, column)
+      invariant every cell: Cell {
+        is_tested(steps, cell.right, cell.down)
+          == (is_set(row_or_blank(shape, cell.down), anchor + cell.right)
+            and (turn_of(shape, cell.down) < first
+              or turn_of(shape, cell.down) <= turn and anchor + cell.right < column))
+      }
+
       decreases row_width - column
 
+      spec before = steps
       length = cells.stretch_length(pattern, column)
       if length < known {
         steps.push(:start(row_in_turn(shape, first)))
-        for other in first + 1..=turn { steps.push(:join(row_in_turn(shape, other))) }
+        for other in first + 1..turn + 1 {
+          invariant steps.size > 0 and steps[0] is :start(_)
+          invariant has_stretch(steps, shape, first, other, 1) and tests_the_same(steps, before)
+
+          steps.push(:join(row_in_turn(shape, other)))
+        }
+
         known = 1
       }
 
       // Two stretches that touch or overlap make a longer one.
       while known < length {
+        invariant known <= length and steps.size > 0 and steps[0] is :start(_)
+        invariant has_stretch(steps, shape, first, turn + 1, known)
+          and tests_the_same(steps, before)
+
         more = min(min(known, length - known), 63)
         steps.push(:lengthen(more))
         known += more
@@ -102,10 +155,27 @@ inline fn row_in_turn(shape: [U128], turn: Size) -> Size {
 // Keeps the places where the stencil's shape lies flat. In the block's first row, the top of the
 // shape is on row `top` of the band.
 pub inline fn Block.keep_flat(edit self, stencil: [Step], band: Halves, top: Size) {
+  spec frame = band.source
+  spec top_y = band.top + top
+
+  claim every row in 0..block_height, place in 0..row_width {
+    @has(place, row) == ((old self).has(place, row) and passes(stencil, frame, place, top_y + row))
+  }
+
   var starts = Block.full()
-  for step in stencil {
+  for i, step in stencil {
+    invariant every row in 0..block_height, place in 0..row_width {
+      starts.has(place, row) == begins_stretch(stencil[..i], frame, place, top_y + row)
+    }
+
+    invariant every row in 0..block_height, place in 0..row_width {
+      @has(place, row)
+        == ((old self).has(place, row) and passes(stencil[..i], frame, place, top_y + row))
+    }
+
     match step {
       :start(row) => {
+        proof later_steps_only_remove(stencil, i, frame)
         if @is_empty() { return }
         starts = Block.full()
         starts.keep_rows(band, top + row)
@@ -118,6 +188,11 @@ pub inline fn Block.keep_flat(edit self, stencil: [Step], band: Halves, top: Siz
 }
 
 inline fn Block.keep_rows(edit self, band: Halves, top: Int) {
+  claim every row in 0..block_height, place in 0..row_width {
+    @has(place, row)
+      == ((old self).has(place, row) and is_flat(band.source, place, band.top + top + row))
+  }
+
   if top > band.low.size - block_height { panic("a band has every row that's under the shape") }
   (low, high) = (band.low[top..top + block_height], band.high[top..top + block_height])
   for k in 0..block_height { @low[k] &= low[k] }
@@ -125,12 +200,20 @@ inline fn Block.keep_rows(edit self, band: Halves, top: Int) {
 }
 
 inline fn Block.lengthen(edit self, more: Growth) {
+  claim every row in 0..block_height, place in 0..row_width {
+    @has(place, row) == ((old self).has(place, row) and (old self).has(place + more, row))
+  }
+
   for k in 0..block_height { @low[k] &= (@low[k] >> more) | (@high[k] <<% (64 - more)) }
   for k in 0..block_height { @high[k] &= @high[k] >> more }
 }
 
 // Keeps each cell if `other` has the one that's `distance` to its right. Nothing wraps.
 inline fn Block.keep_shifted(edit self, other: Block, distance: Distance) {
+  claim every row in 0..block_height, place in 0..row_width {
+    @has(place, row) == ((old self).has(place, row) and other.has(place + distance, row))
+  }
+
   Block { low, high } = other
   if 0 <= distance < 64 {
     for k in 0..block_height {

@@ -1,0 +1,182 @@
+// What a stencil's steps mean. `stencil_of` is proved in terms of the cells that they test, and
+// `keep_flat` in terms of the places that they keep. `passes_where_flat` joins the two.
+
+part of stencil
+
+// A cell's position, counted from a place and from the row that the shape's top is on.
+pub spec data Cell { right: Int, down: Int }
+
+// Whether a cell is one of those that make up a stretch, after these steps.
+pub spec fn is_in_stretch(steps: [Step], right: Int, down: Int) -> Bool {
+  last = steps.last() else return false
+  before = steps[..steps.size - 1]
+  match last {
+    :start(row) => right == 0 and down == row
+    :join(row) => right == 0 and down == row or is_in_stretch(before, right, down)
+    :lengthen(more) =>
+      is_in_stretch(before, right, down) or is_in_stretch(before, right - more, down)
+    :keep(_) => is_in_stretch(before, right, down)
+  }
+}
+
+// Whether these steps only keep a place if this cell is flat.
+pub spec fn is_tested(steps: [Step], right: Int, down: Int) -> Bool {
+  last = steps.last() else return false
+  before = steps[..steps.size - 1]
+  is_tested(before, right, down)
+    or last is :keep(distance) and is_in_stretch(before, right - distance, down)
+}
+
+// Whether the steps test all of a shape's cells, and no others.
+pub spec fn is_stencil_of(steps: [Step], shape: [U128], anchor: Int) -> Bool {
+  opaque
+
+  (steps.size == 0 or steps[0] is :start(_)) and every cell: Cell {
+    is_tested(steps, cell.right, cell.down)
+      == is_set(row_or_blank(shape, cell.down), anchor + cell.right)
+  }
+}
+
+// The turn on which `stencil_of` takes a row. It's negative for one that's outside the shape.
+spec fn turn_of(shape: [U128], row: Int) -> Int { min(2 * row, 2 * (shape.size - row) - 1) }
+
+// Whether a stretch is `length` cells of each row whose turn is in `first..end`.
+spec fn has_stretch(steps: [Step], shape: [U128], first: Int, end: Int, length: Int) -> Bool {
+  every cell: Cell {
+    is_in_stretch(steps, cell.right, cell.down)
+      == (0 <= cell.right < length and first <= turn_of(shape, cell.down) < end)
+  }
+}
+
+spec fn tests_the_same(a: [Step], b: [Step]) -> Bool {
+  every cell: Cell {
+    is_tested(a, cell.right, cell.down) == is_tested(b, cell.right, cell.down)
+  }
+}
+
+// Whether, after these steps, a flat stretch begins at this place when the shape's top is on row y.
+pub spec fn begins_stretch(steps: [Step], frame: [U128], place: Int, y: Int) -> Bool {
+  claim if result { 0 <= place < row_width }
+
+  last = steps.last() else return 0 <= place < row_width
+  before = steps[..steps.size - 1]
+  match last {
+    :start(row) => is_flat(frame, place, y + row)
+    :join(row) => begins_stretch(before, frame, place, y) and is_flat(frame, place, y + row)
+    :lengthen(more) =>
+      begins_stretch(before, frame, place, y) and begins_stretch(before, frame, place + more, y)
+    :keep(_) => begins_stretch(before, frame, place, y)
+  }
+}
+
+// Whether the steps keep this place.
+pub spec fn passes(steps: [Step], frame: [U128], place: Int, y: Int) -> Bool {
+  last = steps.last() else return true
+  before = steps[..steps.size - 1]
+  passes(before, frame, place, y)
+    and if last is :keep(distance) { begins_stretch(before, frame, place + distance, y) }
+}
+
+// This is why `keep_flat` can stop once no place is left.
+proof fn later_steps_only_remove(steps: [Step], done: Int, frame: [U128]) {
+  require 0 <= done <= steps.size
+  claim every cell: Cell {
+    if passes(steps, frame, cell.right, cell.down) {
+      passes(steps[..done], frame, cell.right, cell.down)
+    }
+  }
+}
+
+proof fn stretches_are_flat(steps: [Step], frame: [U128], place: Int, y: Int, cell: Cell) {
+  require begins_stretch(steps, frame, place, y), is_in_stretch(steps, cell.right, cell.down)
+  claim is_flat(frame, place + cell.right, y + cell.down)
+
+  before = steps[..steps.size - 1]
+  if steps.last() is some(:lengthen(more)) and is_in_stretch(before, cell.right - more, cell.down) {
+    stretches_are_flat(before, frame, place + more, y, Cell { ..cell, right: cell.right - more })
+  } else if steps.last() is not some(:start(_)) and is_in_stretch(before, cell.right, cell.down) {
+    stretches_are_flat(before, frame, place, y, cell)
+  }
+}
+
+proof fn tested_cells_are_flat(steps: [Step], frame: [U128], place: Int, y: Int, cell: Cell) {
+  require passes(steps, frame, place, y), is_tested(steps, cell.right, cell.down)
+  claim is_flat(frame, place + cell.right, y + cell.down)
+
+  before = steps[..steps.size - 1]
+  if is_tested(before, cell.right, cell.down) {
+    tested_cells_are_flat(before, frame, place, y, cell)
+  } else if steps.last() is some(:keep(distance)) {
+    stretches_are_flat(before, frame, place + distance, y, Cell {
+      ..cell,
+      right: cell.right - distance,
+    })
+  }
+}
+
+// Where no stretch begins, this is a cell of it that isn't flat.
+spec fn gap_in_stretch(steps: [Step], frame: [U128], place: Int, y: Int) -> Cell {
+  claim if steps.first() is some(:start(_)) and not begins_stretch(steps, frame, place, y) {
+    is_in_stretch(steps, result.right, result.down)
+      and not is_flat(frame, place + result.right, y + result.down)
+  }
+
+  last = steps.last() else return Cell { right: 0, down: 0 }
+  before = steps[..steps.size - 1]
+  match last {
+    :start(row) => Cell { right: 0, down: row }
+    :join(row) if not is_flat(frame, place, y + row) => Cell { right: 0, down: row }
+    :lengthen(more) if begins_stretch(before, frame, place, y) => {
+      gap = gap_in_stretch(before, frame, place + more, y)
+      Cell { ..gap, right: gap.right + more }
+    }
+    else => gap_in_stretch(before, frame, place, y)
+  }
+}
+
+// Where a place isn't kept, this is a tested cell that isn't flat.
+spec fn gap_in_tests(steps: [Step], frame: [U128], place: Int, y: Int) -> Cell {
+  claim if steps.first() is some(:start(_)) and not passes(steps, frame, place, y) {
+    is_tested(steps, result.right, result.down)
+      and not is_flat(frame, place + result.right, y + result.down)
+  }
+
+  last = steps.last() else return Cell { right: 0, down: 0 }
+  before = steps[..steps.size - 1]
+  if last is :keep(distance) and passes(before, frame, place, y) {
+    gap = gap_in_stretch(before, frame, place + distance, y)
+    return Cell { ..gap, right: gap.right + distance }
+  }
+
+  gap_in_tests(before, frame, place, y)
+}
+
+pub proof fn passes_where_flat(
+  steps: [Step],
+  shape: [U128],
+  anchor: Int,
+  frame: [U128],
+  place: Int,
+  y: Int,
+) {
+  require is_stencil_of(steps, shape, anchor)
+  claim passes(steps, frame, place, y) == lies_flat(frame, shape, place - anchor, y)
+
+  if passes(steps, frame, place, y) {
+    prove every row in 0..shape.size, column in 0..row_width {
+      if is_set(shape[row], column) { is_flat(frame, place - anchor + column, y + row) }
+    } by {
+      cell = Cell { right: column - anchor, down: row }
+      stencil_tests(steps, shape, anchor, cell)
+      tested_cells_are_flat(steps, frame, place, y, cell)
+    }
+  } else {
+    stencil_tests(steps, shape, anchor, gap_in_tests(steps, frame, place, y))
+  }
+}
+
+proof fn stencil_tests(steps: [Step], shape: [U128], anchor: Int, cell: Cell) {
+  require is_stencil_of(steps, shape, anchor)
+  claim is_tested(steps, cell.right, cell.down)
+    == is_set(row_or_blank(shape, cell.down), anchor + cell.right)
+}
