@@ -25,7 +25,7 @@ pub simd fn scan(frame: [U128], cup: Cup) -> List<Grasp> {
 
   inside_rows = List.filled_by(cup.rim.size, row => cells.without(cup.mask[row], cup.rim[row]))
   (rim_stencil, inside_stencil) = (stencil_of(cup.rim, anchor), stencil_of(inside_rows, anchor))
-  inside = Inside.new(inside_rows, cup.mask, anchor)
+  inside = Inside.new(inside_rows, cup, anchor)
 
   // Most seals have no flaw, and those are found in the order that they're ranked.
   var ranked = List<Patch>(), flawed = List<Patch>()

@@ -11,9 +11,12 @@ pub const band_height = 512
 // size.
 type Offset = Int where -(1 << 56) <= it <= 1 << 56
 
+// The number of the first place in one half of a row.
+type Start = u16 where it % 64 == 0
+
 // Some places in one half of a row, which all have the same number of flaws. Bit k of `places` is
 // the place numbered `start + k` in reading order, in the band that begins at row `band_y`.
-pub data Patch { places: u64, start: u16, band_y: Offset, flaws: Size }
+pub data Patch { places: u64, start: Start, band_y: Offset, flaws: Size }
 
 // Makes a patch with no flaws. `half` counts halves of rows, from the start of the band's row
 // `top`.

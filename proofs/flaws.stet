@@ -1,0 +1,216 @@
+// Why counting flaws gives a seal's score, and why a run of seals only has to be counted once.
+
+part of flaws
+
+// The number of a shape's cells that aren't on flat cells, when its top left corner is at (x, y).
+pub spec fn flaw_count(frame: [U128], shape: [U128], x: Int, y: Int) -> Int {
+  opaque
+
+  flaws_in_rows(frame, shape, x, y, shape.size)
+}
+
+spec fn flaws_in_rows(frame: [U128], shape: [U128], x: Int, y: Int, rows: Int) -> Int {
+  claim 0 <= result <= row_width * max(min(rows, shape.size), 0)
+
+  if rows <= 0 { return 0 }
+  if rows > shape.size { return flaws_in_rows(frame, shape, x, y, rows - 1) }
+  flaws_in_rows(frame, shape, x, y, rows - 1)
+    + flaws_in_row(frame, shape[rows - 1], x, y + rows - 1, row_width)
+}
+
+spec fn flaws_in_row(frame: [U128], shape_row: U128, x: Int, y: Int, columns: Int) -> Int {
+  claim 0 <= result <= max(columns, 0)
+
+  if columns <= 0 { return 0 }
+  flaws_in_row(frame, shape_row, x, y, columns - 1)
+    + Int(is_set(shape_row, columns - 1) and not is_flat(frame, x + columns - 1, y))
+}
+
+// The same count, as the code makes it for one half of a shape.
+spec fn flaws_in_words(frame: [U128], shape: [u64], x: Int, y: Int, rows: Int) -> Int {
+  if rows <= 0 or rows > shape.size { return 0 }
+  flaws_in_words(frame, shape, x, y, rows - 1)
+    + flaws_in_word(frame, shape[rows - 1], x, y + rows - 1)
+}
+
+spec fn flaws_in_word(frame: [U128], word: u64, x: Int, y: Int) -> Int {
+  opaque
+
+  (word & ~cells.window(row_or_blank(frame, y), x).low).count_ones()
+}
+
+proof fn rotating_finds_the_window(row: U128, x: Int) {
+  spec left = if x & 64 == 0 { row.low } else { row.high }
+  spec right = if x & 64 == 0 { row.high } else { row.low }
+
+  claim funnel(left, right, x & 63) & cells.window(u128.max_value, x).low
+    == cells.window(row, x).low
+}
+
+proof fn blank_words_have_no_flaws(frame: [U128], shape: [u64], x: Int, y: Int, rows: Int) {
+  require every word in shape { word == 0 }
+  claim flaws_in_words(frame, shape, x, y, rows) == 0
+}
+
+proof fn halves_add_up(frame: [U128], shape: Halves, x: Int, y: Int, rows: Int) {
+  require shape.top == 0, 0 <= rows <= shape.low.size, -row_width < x < row_width
+  claim flaws_in_words(frame, shape.low, x, y, rows)
+      + flaws_in_words(frame, shape.high, x + 64, y, rows)
+    == flaws_in_rows(frame, shape.source, x, y, rows)
+  claim if rows >= shape.source.size {
+    flaws_in_rows(frame, shape.source, x, y, rows) == flaw_count(frame, shape.source, x, y)
+  }
+
+  if rows > 0 {
+    halves_add_up(frame, shape, x, y, rows - 1)
+    words_add_up(frame, row_or_blank(shape.source, rows - 1), x, y + rows - 1)
+  }
+}
+
+proof fn words_add_up(frame: [U128], shape_row: U128, x: Int, y: Int) {
+  require -row_width < x < row_width
+  claim flaws_in_word(frame, shape_row.low, x, y) + flaws_in_word(frame, shape_row.high, x + 64, y)
+    == flaws_in_row(frame, shape_row, x, y, row_width)
+
+  flat = cells.window(row_or_blank(frame, y), x)
+  flaws = cells.without(shape_row, flat)
+  prove flat.high == cells.window(row_or_blank(frame, y), x + 64).low
+  counts_flaw_cells(frame, shape_row, x, y, flaws, row_width)
+  prove cells.count(flaws) == flaws.low.count_ones() + flaws.high.count_ones() by {
+    unfold cells.count
+  }
+}
+
+proof fn counts_flaw_cells(
+  frame: [U128],
+  shape_row: U128,
+  x: Int,
+  y: Int,
+  flaws: U128,
+  columns: Int,
+) {
+  require every column in 0..columns {
+    is_set(flaws, column) == (is_set(shape_row, column) and not is_flat(frame, x + column, y))
+  }
+
+  claim flaws_in_row(frame, shape_row, x, y, columns)
+    == range_list(0, columns).count(column => is_set(flaws, column))
+}
+
+// Whether each inside cell of a row has the mask on both sides of it.
+spec fn encloses(mask_row: U128, inside_row: U128) -> Bool {
+  every column in 0..row_width {
+    if is_set(inside_row, column) {
+      is_set(mask_row, column - 1) and is_set(mask_row, column + 1)
+    }
+  }
+}
+
+// Where the rim seals, the only cells of the mask that don't score are its flaws.
+pub proof fn flaws_cost_a_point(frame: [U128], cup: Cup, inside: [U128], x: Int, y: Int) {
+  require is_inside_of(inside, cup), lies_flat(frame, cup.rim, x, y)
+  claim flat_count(frame, cup.mask, x, y) + flaw_count(frame, inside, x, y)
+    == cell_count(cup.mask, cup.mask.size)
+
+  rows_score_or_are_flawed(frame, cup, inside, x, y, inside.size)
+}
+
+proof fn rows_score_or_are_flawed(
+  frame: [U128],
+  cup: Cup,
+  inside: [U128],
+  x: Int,
+  y: Int,
+  rows: Int,
+) {
+  require is_inside_of(inside, cup), lies_flat(frame, cup.rim, x, y), 0 <= rows <= inside.size
+  claim range_list(0, rows).sum(row => flat_count_in_row(frame, cup.mask[row], x, y + row))
+      + flaws_in_rows(frame, inside, x, y, rows)
+    == cell_count(cup.mask, rows)
+
+  if rows > 0 {
+    rows_score_or_are_flawed(frame, cup, inside, x, y, rows - 1)
+    cells_score_or_are_flawed(
+      frame,
+      cup.mask[rows - 1],
+      inside[rows - 1],
+      x,
+      y + rows - 1,
+      row_width,
+    )
+  }
+}
+
+proof fn cells_score_or_are_flawed(
+  frame: [U128],
+  mask: U128,
+  inside: U128,
+  x: Int,
+  y: Int,
+  columns: Int,
+) {
+  require every column in 0..columns {
+    if not is_flat(frame, x + column, y) { is_set(mask, column) == is_set(inside, column) }
+  }
+
+  claim range_list(0, columns)
+        .count(column => is_set(mask, column) and is_flat(frame, x + column, y))
+      + flaws_in_row(frame, inside, x, y, columns)
+    == range_list(0, columns).count(column => is_set(mask, column))
+}
+
+pub proof fn flat_shapes_have_no_flaws(frame: [U128], shape: [U128], x: Int, y: Int) {
+  claim flaw_count(frame, shape, x, y) >= 0
+  claim (flaw_count(frame, shape, x, y) == 0) == lies_flat(frame, shape, x, y)
+
+  prove every row in 0..shape.size {
+    (flaws_in_row(frame, shape[row], x, y + row, row_width) == 0) == every column in 0..row_width {
+      if is_set(shape[row], column) { is_flat(frame, x + column, y + row) }
+    }
+  } by {
+    flat_rows_have_no_flaws(frame, shape[row], x, y + row, row_width)
+  }
+
+  no_row_has_a_flaw(frame, shape, x, y, shape.size)
+}
+
+proof fn no_row_has_a_flaw(frame: [U128], shape: [U128], x: Int, y: Int, rows: Int) {
+  require rows <= shape.size
+  claim (flaws_in_rows(frame, shape, x, y, rows) == 0)
+    == every row in 0..rows { flaws_in_row(frame, shape[row], x, y + row, row_width) == 0 }
+}
+
+proof fn flat_rows_have_no_flaws(frame: [U128], shape_row: U128, x: Int, y: Int, columns: Int) {
+  claim (flaws_in_row(frame, shape_row, x, y, columns) == 0) == every column in 0..columns {
+    if is_set(shape_row, column) { is_flat(frame, x + column, y) }
+  }
+}
+
+// A flaw that's inside one of two neighboring seals is under the other's mask, and not on its rim.
+pub proof fn neighbors_share_their_flaws(
+  frame: [U128],
+  cup: Cup,
+  inside: [U128],
+  x: Int,
+  y: Int,
+  rows: Int,
+) {
+  require is_inside_of(inside, cup), rows <= inside.size
+  require every row in 0..inside.size { encloses(cup.mask[row], inside[row]) }
+  require lies_flat(frame, cup.rim, x, y), lies_flat(frame, cup.rim, x + 1, y)
+  claim flaws_in_rows(frame, inside, x, y, rows) == flaws_in_rows(frame, inside, x + 1, y, rows)
+
+  if rows > 0 {
+    neighbors_share_their_flaws(frame, cup, inside, x, y, rows - 1)
+    flaws_move_left(frame, inside[rows - 1], x, y + rows - 1, row_width)
+  }
+}
+
+proof fn flaws_move_left(frame: [U128], inside: U128, x: Int, y: Int, columns: Int) {
+  require every column in 0..columns + 1 {
+    if not is_flat(frame, x + column, y) { is_set(inside, column) == is_set(inside, column - 1) }
+  }
+
+  claim flaws_in_row(frame, inside, x, y, columns + 1)
+    == flaws_in_row(frame, inside, x + 1, y, columns)
+}
