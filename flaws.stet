@@ -8,8 +8,9 @@ import u128 { U128 }
 import ./cells { Column, is_set, row_width }
 import ./cups { Cup, cell_count }
 import ./halves { Halves }
-import ./patches { Patch, first_run }
+import ./patches { Patch, can_add, first_run, is_sound, offers }
 import ./rules { flat_count, flat_count_in_row, is_flat, lies_flat, row_or_blank }
+import ./search { Search, Spot, x_of, y_of }
 
 // The number of rows that are counted together. Up to this many are read past a cup's last one.
 pub const rows_at_once = 16
@@ -64,51 +65,138 @@ pub fn Inside.new(inside: [U128], cup: Cup, anchor: Column) -> Inside {
   Inside { rows, anchor, is_wide, is_enclosed, cup: proof_only(cup) }
 }
 
+pub spec fn Inside.search(self, band: Halves) -> Search {
+  Search { frame: band.source, cup: @cup, anchor: @anchor }
+}
+
 // Counts the flaws of a patch's seals, and adds them to `parts` in patches that have one count
 // each.
 pub inline fn Inside.split_by_flaws(self, patch: Patch, band: Halves, edit parts: List<Patch>) {
+  spec search = @search(band)
+
+  proved require patch.band_y == band.top and comes_next(patch, parts, search)
+  claim has_gained(parts, old parts, patch, search)
+
   firsts = if @is_enclosed { patch.places & ~(patch.places <<% 1) } else { patch.places }
-  if firsts.count_ones() > few_runs {
-    @split_and_merge(patch, band, edit parts)
-  } else {
-    @count_each(patch, band, (places, flaws) => parts.push(Patch { ..patch, places, flaws }))
+  if firsts.count_ones() > few_runs { return @split_and_merge(patch, band, edit parts) }
+  var rest = patch
+  while rest.places != 0 {
+    invariant is_part_of(rest, patch) and is_sound(parts, search)
+    invariant every spot: Spot {
+      offers(parts, spot) == (offers(old parts, spot) or patch.has(spot) and not rest.has(spot))
+    }
+
+    decreases rest.places
+
+    part = @take_first(edit rest, band)
+    proof can_add(parts, part, search)
+    parts.push(part)
   }
 }
 
 // A patch for each of many short runs would take more memory than their grasps do, so this gathers
 // those that have the same count.
 simd fn Inside.split_and_merge(self, patch: Patch, band: Halves, edit parts: List<Patch>) {
-  var places_with = [u64(0); 64], counts: u64 = 0
-  @count_each(patch, band, (places, flaws) => {
-    if flaws < 64 {
-      places_with[flaws] |= places
-      counts |= u64(1) << flaws
-    } else {
-      parts.push(Patch { ..patch, places, flaws })
+  spec search = @search(band)
+
+  proved require patch.band_y == band.top and comes_next(patch, parts, search)
+  claim has_gained(parts, old parts, patch, search)
+
+  var places_with = [u64(0); 64], counts: u64 = 0, rest = patch
+  while rest.places != 0 {
+    invariant is_part_of(rest, patch) and is_sound(parts, search)
+    invariant every spot: Spot {
+      offers(parts, spot)
+        == (offers(old parts, spot)
+          or patch.has(spot) and not rest.has(spot) and search.flaws(spot) >= 64)
     }
-  })
+
+    invariant every flaws in 0..64, spot: Spot {
+      Patch { ..patch, places: places_with[flaws], flaws }.has(spot)
+        == (patch.has(spot) and not rest.has(spot) and search.flaws(spot) == flaws)
+    }
+
+    invariant every spot: Spot {
+      if patch.has(spot) and not rest.has(spot) {
+        search.flaws(spot) >= 64 or has_bit(counts, search.flaws(spot))
+      }
+    }
+
+    decreases rest.places
+
+    part = @take_first(edit rest, band)
+    if part.flaws < 64 {
+      proof patches.merging_joins(Patch { ..part, places: places_with[part.flaws] }, part)
+      places_with[part.flaws] |= part.places
+      counts |= u64(1) << part.flaws
+    } else {
+      proof can_add(parts, part, search)
+      parts.push(part)
+    }
+  }
 
   while counts != 0 {
+    invariant is_sound(parts, search)
+    invariant every spot: Spot {
+      offers(parts, spot)
+        == (offers(old parts, spot) or patch.has(spot) and not has_bit(counts, search.flaws(spot)))
+    }
+
     decreases counts
 
     flaws = masks.first_set_bit(counts)
-    parts.push(Patch { ..patch, places: places_with[flaws], flaws })
+    part = Patch { ..patch, places: places_with[flaws], flaws }
+    proof can_add(parts, part, search)
+    parts.push(part)
     counts = masks.clear_first_set_bit(counts)
   }
 }
 
-// Visits a patch's places from left to right with their flaws, in whole runs where those are alike.
-inline fn Inside.count_each(self, patch: Patch, band: Halves, visit: fn(u64, Size)) {
-  (top, left) = (Int(patch.start) / row_width, Int(patch.start) % row_width - @anchor)
-  var rest = patch.places
-  while rest != 0 {
-    decreases rest
+// Takes a patch's leftmost seal out of it and counts its flaws, or its whole run if those are
+// alike.
+inline fn Inside.take_first(self, edit patch: Patch, band: Halves) -> Patch {
+  spec search = @search(band)
 
-    flaws = @flaws_at(band, left + masks.first_set_bit(rest), top)
-    after = if @is_enclosed { first_run(rest).1 } else { masks.clear_first_set_bit(rest) }
-    visit(rest ^ after, flaws)
-    rest = after
+  require patch.places != 0
+  proved require patch.band_y == band.top
+  proved require every spot: Spot {
+    if patch.has(spot) { search.seals(spot) }
   }
+
+  claim result.is_right(search) and result.start == patch.start and result.band_y == patch.band_y
+  claim is_part_of(patch, old patch) and patch.places < old patch.places
+  claim every spot: Spot {
+    result.has(spot) == ((old patch).has(spot) and not patch.has(spot))
+  }
+
+  first = masks.first_set_bit(patch.places)
+  flaws =
+    @flaws_at(band, Int(patch.start) % row_width + first - @anchor, Int(patch.start) / row_width)
+  after = if @is_enclosed {
+    first_run(patch.places).1
+  } else {
+    masks.clear_first_set_bit(patch.places)
+  }
+
+  part = Patch { ..patch, places: patch.places ^ after, flaws }
+  spec length = if @is_enclosed { patches.run_end(patch.places) - first } else { 1 }
+  proof {
+    prove every k in 0..64 { has_bit(part.places, k) == (first <= k < first + length) }
+    prove every k in 0..64 {
+      has_bit(patch.places, k) == (first <= k < first + length or has_bit(after, k))
+    }
+
+    prove every k in 0..64 {
+      if has_bit(after, k) { k >= first + length }
+    }
+
+    prove 0 < length <= 64 - first
+    run_is_right(self, search, patch, part, first, length)
+    splits_in_two(patch, part, Patch { ..patch, places: after }, first, length)
+  }
+
+  patch.places = after
+  part
 }
 
 // Counts the flaws at column x of the band's row `top`.

@@ -1,8 +1,11 @@
 // Grasps are found and ranked in patches, which are far fewer, and only then written out.
 
+part proofs/patches
+
 import masks
-import ./cells { Column }
+import ./cells { Column, row_width }
 import ./ranking { Grasp }
+import ./search { Search, Spot }
 
 // The number of rows in a band, whose places can then be numbered in 16 bits.
 pub const band_height = 512
@@ -28,9 +31,16 @@ pub inline fn Patch.new(places: u64, band_y: Offset, top: Size, half: Size) -> P
 
 // Splits the first run of set bits from the rest.
 pub inline fn first_run(word: u64) -> (u64, u64) {
+  spec start = masks.first_set_bit(word)
+  spec end = run_end(word)
+
   claim result.0.count_ones() + result.1.count_ones() == word.count_ones() by bits
+  claim every k in 0..64 { has_bit(result.0, k) == (start <= k < end) }
+  claim every k in 0..64 { has_bit(result.1, k) == (has_bit(word, k) and k >= end) }
+  claim every k in start..end { has_bit(word, k) }
 
   rest = word & (word +% (word & (0 -% word)))
+  proof run_is_carried_away(word)
   (word ^ rest, rest)
 }
 

@@ -107,7 +107,7 @@ spec fn encloses(mask_row: U128, inside_row: U128) -> Bool {
 }
 
 // Where the rim seals, the only cells of the mask that don't score are its flaws.
-pub proof fn flaws_cost_a_point(frame: [U128], cup: Cup, inside: [U128], x: Int, y: Int) {
+proof fn flaws_cost_a_point(frame: [U128], cup: Cup, inside: [U128], x: Int, y: Int) {
   require is_inside_of(inside, cup), lies_flat(frame, cup.rim, x, y)
   claim flat_count(frame, cup.mask, x, y) + flaw_count(frame, inside, x, y)
     == cell_count(cup.mask, cup.mask.size)
@@ -159,7 +159,7 @@ proof fn cells_score_or_are_flawed(
     == range_list(0, columns).count(column => is_set(mask, column))
 }
 
-pub proof fn flat_shapes_have_no_flaws(frame: [U128], shape: [U128], x: Int, y: Int) {
+proof fn flat_shapes_have_no_flaws(frame: [U128], shape: [U128], x: Int, y: Int) {
   claim flaw_count(frame, shape, x, y) >= 0
   claim (flaw_count(frame, shape, x, y) == 0) == lies_flat(frame, shape, x, y)
 
@@ -187,7 +187,7 @@ proof fn flat_rows_have_no_flaws(frame: [U128], shape_row: U128, x: Int, y: Int,
 }
 
 // A flaw that's inside one of two neighboring seals is under the other's mask, and not on its rim.
-pub proof fn neighbors_share_their_flaws(
+proof fn neighbors_share_their_flaws(
   frame: [U128],
   cup: Cup,
   inside: [U128],
@@ -213,4 +213,119 @@ proof fn flaws_move_left(frame: [U128], inside: U128, x: Int, y: Int, columns: I
 
   claim flaws_in_row(frame, inside, x, y, columns + 1)
     == flaws_in_row(frame, inside, x + 1, y, columns)
+}
+
+// Whether a patch has only seals, which are past all of those in a list.
+pub spec fn comes_next(patch: Patch, parts: [Patch], search: Search) -> Bool {
+  is_sound(parts, search)
+    and (every spot: Spot {
+      if offers(parts, spot) { spot < patch.origin() }
+    })
+    and every spot: Spot {
+      if patch.has(spot) { search.seals(spot) }
+    }
+}
+
+// Whether a patch's seals were added to a list, and nothing else was.
+pub spec fn has_gained(parts: [Patch], before: [Patch], patch: Patch, search: Search) -> Bool {
+  is_sound(parts, search) and every spot: Spot {
+    offers(parts, spot) == (offers(before, spot) or patch.has(spot))
+  }
+}
+
+// Whether `rest` has the spots of a patch from some point on.
+spec fn is_part_of(rest: Patch, patch: Patch) -> Bool {
+  rest.start == patch.start
+    and rest.band_y == patch.band_y
+    and (every spot: Spot {
+      if rest.has(spot) { patch.has(spot) }
+    })
+    and every taken: Spot, spot: Spot {
+      if patch.has(taken) and not rest.has(taken) and rest.has(spot) { taken < spot }
+    }
+}
+
+proof fn splits_in_two(patch: Patch, part: Patch, rest: Patch, first: Int, length: Int) {
+  require part.start == patch.start == rest.start, part.band_y == patch.band_y == rest.band_y
+  require every k in 0..64 { has_bit(part.places, k) == (first <= k < first + length) }
+  require every k in 0..64 {
+    has_bit(patch.places, k) == (first <= k < first + length or has_bit(rest.places, k))
+  }
+
+  require every k in 0..64 {
+    if has_bit(rest.places, k) { k >= first + length }
+  }
+
+  claim is_part_of(rest, patch)
+  claim every spot: Spot { part.has(spot) == (patch.has(spot) and not rest.has(spot)) }
+}
+
+proof fn run_is_right(
+  inside: Inside,
+  search: Search,
+  patch: Patch,
+  part: Patch,
+  first: Int,
+  length: Int,
+) {
+  spec x = Int(patch.start) % row_width + first - search.anchor
+  spec y = patch.band_y + Int(patch.start) / row_width
+
+  require search.cup == inside.cup, part.origin() == patch.origin()
+  require 0 <= first, 0 < length <= 64 - first, length == 1 or inside.is_enclosed
+  require every spot: Spot {
+    if patch.has(spot) { search.seals(spot) }
+  }
+
+  require every k in 0..64 { has_bit(part.places, k) == (first <= k < first + length) }
+  require every k in first..first + length { has_bit(patch.places, k) }
+  require part.flaws == flaw_count(search.frame, inside.rows.source, x, y)
+
+  claim part.is_right(search)
+
+  prove every k in first..first + length { patch.has(patch.origin() + k) }
+  prove every spot: Spot {
+    if part.has(spot) { search.seals(spot) and search.flaws(spot) == part.flaws }
+  } by {
+    run_has_one_count(inside, search, patch.origin() + first, spot)
+    seal_has_flaws(search, inside.rows.source, patch.origin() + first)
+  }
+}
+
+proof fn run_has_one_count(inside: Inside, search: Search, first: Spot, last: Spot) {
+  require search.cup == inside.cup,
+    first <= last,
+    y_of(first) == y_of(last),
+    first == last or inside.is_enclosed
+  require every spot in first..=last { search.seals(spot) }
+  claim search.flaws(last) == search.flaws(first)
+  decreases last - first
+
+  if first < last {
+    rows = inside.rows.source
+    run_has_one_count(inside, search, first, last - 1)
+    seal_has_flaws(search, rows, last - 1)
+    seal_has_flaws(search, rows, last)
+    neighbors_share_their_flaws(
+      search.frame,
+      search.cup,
+      rows,
+      x_of(last - 1, search.anchor),
+      y_of(last),
+      rows.size,
+    )
+  }
+}
+
+pub proof fn seal_has_flaws(search: Search, inside: [U128], spot: Int) {
+  spec x = x_of(spot, search.anchor)
+
+  require is_inside_of(inside, search.cup), search.seals(spot)
+
+  claim search.flaws(spot) == flaw_count(search.frame, inside, x, y_of(spot))
+  claim search.flaws(spot) >= 0
+    and (search.flaws(spot) == 0) == lies_flat(search.frame, inside, x, y_of(spot))
+
+  flaws_cost_a_point(search.frame, search.cup, inside, x, y_of(spot))
+  flat_shapes_have_no_flaws(search.frame, inside, x, y_of(spot))
 }

@@ -1,0 +1,102 @@
+// What a list of patches stands for.
+
+part of patches
+
+// The bit after the first run of set bits, which is where a carry into that run stops.
+pub spec fn run_end(word: u64) -> Int {
+  claim result <= 64 and (word == 0 or word.trailing_zeros() < result)
+
+  (word +% (word & (0 -% word))).trailing_zeros()
+}
+
+proof fn run_is_carried_away(word: u64) {
+  spec carried = word +% (word & (0 -% word))
+
+  claim every k in 0..64 {
+    has_bit(word ^ (word & carried), k) == (word.trailing_zeros() <= k < carried.trailing_zeros())
+  } by bits
+
+  claim every k in 0..64 {
+    has_bit(word & carried, k) == (has_bit(word, k) and k >= carried.trailing_zeros())
+  } by bits
+}
+
+// The spot of a patch's bit 0.
+pub spec fn Patch.origin(self) -> Int { row_width * @band_y + @start }
+
+pub spec fn Patch.has(self, spot: Int) -> Bool {
+  opaque
+
+  claim if result { @origin() <= spot < @origin() + 64 and @places != 0 }
+
+  has_bit(@places, spot - @origin())
+}
+
+// Whether each of a patch's spots is a seal, which has the number of flaws that the patch says.
+pub spec fn Patch.is_right(self, search: Search) -> Bool {
+  every spot: Spot {
+    if @has(spot) { search.seals(spot) and search.flaws(spot) == @flaws }
+  }
+}
+
+// Whether all of one patch's spots have to be offered before any of another's.
+pub spec fn outranks(a: Patch, b: Patch) -> Bool {
+  opaque
+
+  claim if a.flaws < b.flaws { result }
+
+  every first: Spot, second: Spot {
+    if a.has(first) and b.has(second) { a.flaws < b.flaws or a.flaws == b.flaws and first < second }
+  }
+}
+
+pub spec fn offers(patches: [Patch], spot: Int) -> Bool {
+  opaque
+
+  any patch in patches { patch.has(spot) }
+}
+
+pub spec fn ties_are_in_order(patches: [Patch]) -> Bool {
+  every j in 0..patches.size {
+    every i in 0..j {
+      if patches[i].flaws == patches[j].flaws { outranks(patches[i], patches[j]) }
+    }
+  }
+}
+
+// Whether the patches are right, and only need a stable sort by their flaws.
+pub spec fn is_sound(patches: [Patch], search: Search) -> Bool {
+  opaque
+
+  ties_are_in_order(patches) and every patch in patches { patch.is_right(search) }
+}
+
+// A patch can be added once it's past every spot in the list that has as many flaws.
+pub proof fn can_add(patches: [Patch], patch: Patch, search: Search) {
+  require is_sound(patches, search), patch.is_right(search)
+  require every earlier: Spot, spot: Spot {
+    if offers(patches, earlier) and search.flaws(earlier) == patch.flaws and patch.has(spot) {
+      earlier < spot
+    }
+  }
+
+  claim is_sound(patches + [patch], search)
+  claim every spot: Spot {
+    offers(patches + [patch], spot) == (offers(patches, spot) or patch.has(spot))
+  }
+
+  prove every other in patches {
+    if other.flaws == patch.flaws { outranks(other, patch) }
+  } by {
+    prove every spot: Spot {
+      if other.has(spot) { offers(patches, spot) }
+    }
+  }
+}
+
+pub proof fn merging_joins(a: Patch, b: Patch) {
+  require a.origin() == b.origin()
+  claim every spot: Spot {
+    Patch { ..a, places: a.places | b.places }.has(spot) == (a.has(spot) or b.has(spot))
+  }
+}
