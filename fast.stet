@@ -1,15 +1,20 @@
 // The scan that skips. It rules out a whole block of offsets together, and only visits those that
 // seal.
 
+part proofs/fast
+
 import u128 { U128 }
-import ./cells { Column }
+import ./cells { Column, is_set, row_width }
 import ./cups { Cup }
-import ./flaws { Inside }
+import ./flaws { Inside, is_inside_of }
 import ./halves { Halves }
-import ./patches { Patch, band_height }
+import ./patches { Offset, Patch, band_height, can_add, is_sound, offers }
 import ./plain
+import ./queue { Queue, Top }
 import ./ranking { Grasp }
-import ./stencil { Block, block_height, stencil_of }
+import ./rules { lies_flat }
+import ./search { Search, Spot, place_of, x_of, y_of }
+import ./stencil { Block, Step, block_height, is_stencil_of, passes, stencil_of }
 
 // Finds where the rim lies flat, and then where the inside does too. Only the seals that are left
 // have flaws to count.
@@ -32,32 +37,127 @@ pub simd fn scan(frame: [U128], cup: Cup) -> List<Grasp> {
   ranked.reserve(min(2 * frame.size, 1024))
   flawed.reserve(min(frame.size, 512))
 
+  spec search = Search { frame, cup, anchor }
+  spec var done_y = first_y
+  proof seals_are_in_range(search, first_y, end_y)
+  proof patches.none_is_offered(search)
+
   // A tall frame is scanned a band at a time, so that only a small part of it is ever copied.
   for band_y in first_y..end_y by band_height {
+    invariant done_y == band_y and has_found_above(ranked, flawed, search, done_y)
+
     height = min(end_y - band_y, band_height)
     band = Halves.of(frame, band_y, height + block_height + cup.rim.size + flaws.rows_at_once)
     for top in 0..height by block_height {
-      var sealed = Block.full()
-      sealed.keep_flat(rim_stencil, band, top)
-      if sealed.is_empty() { continue }
-      var flawless = copy sealed
-      flawless.keep_flat(inside_stencil, band, top)
-      sealed.remove(flawless)
+      invariant done_y == band_y + top and has_found_above(ranked, flawed, search, done_y)
 
-      flawless.each_half((half, places) => ranked.push(Patch.new(places, band_y, top, half)))
-      sealed.each_half((half, places) => {
-        inside.split_by_flaws(Patch.new(places, band_y, top, half), band, edit flawed)
-      })
+      scan_block(rim_stencil, inside_stencil, inside, band, band_y, top, edit ranked, edit flawed)
+      spec done_y += block_height
     }
   }
+
+  prove done_y >= end_y and has_found_above(ranked, flawed, search, done_y)
 
   if not flawed.is_empty() { patches.add_ranked(edit ranked, flawed) }
   if ranked.is_empty() { return [] }
   patches.grasps_of(ranked, anchor, cup.best_score())
 }
 
+// Adds the seals in one block of rows to those that were found above it.
+inline fn scan_block(
+  rim_stencil: [Step],
+  inside_stencil: [Step],
+  inside: Inside,
+  band: Halves,
+  band_y: Offset,
+  top: Top,
+  edit flawless: List<Patch>,
+  edit flawed: List<Patch>,
+) {
+  spec search = inside.search(band)
+  spec y = band_y + top
+
+  proved require band.top == band_y and has_found_above(flawless, flawed, search, y)
+  proved require is_stencil_of(rim_stencil, search.cup.rim, search.anchor)
+  proved require is_stencil_of(inside_stencil, inside.rows.source, search.anchor)
+  claim has_found_above(flawless, flawed, search, y + block_height)
+
+  proof stencils_find_seals(rim_stencil, inside_stencil, inside.rows.source, search)
+  var sealed = Block.full()
+  sealed.keep_flat(rim_stencil, band, top)
+  if sealed.is_empty() { return }
+  var whole = copy sealed
+  whole.keep_flat(inside_stencil, band, top)
+  sealed.remove(whole)
+
+  prove every spot: Spot {
+    if y <= y_of(spot) < y + block_height {
+      whole.has(place_of(spot), y_of(spot) - y) == is_wanted(search, false, spot)
+    }
+  }
+
+  prove every spot: Spot {
+    if y <= y_of(spot) < y + block_height {
+      sealed.has(place_of(spot), y_of(spot) - y) == is_wanted(search, true, spot)
+    }
+  }
+
+  add_flawless(Queue.of(whole, band_y, top), edit flawless, proof_only(search))
+  add_flawed(Queue.of(sealed, band_y, top), inside, band, edit flawed)
+}
+
+inline fn add_flawless(seals: Queue, edit found: List<Patch>, search: ProofOnly<Search>) {
+  proved require is_next(seals, search, false) and has_found(found, search, false, seals.origin())
+  claim has_found(found, search, false, seals.origin() + row_width * block_height)
+
+  var rest = copy seals
+  while not rest.is_empty() {
+    invariant rest.origin() == seals.origin() and has_found(found, search, false, rest.position())
+    invariant every spot: Spot {
+      rest.has(spot) == (seals.has(spot) and spot >= rest.position())
+    }
+
+    decreases rest.origin() + row_width * block_height - rest.position()
+
+    patch = rest.take_first()
+    proof can_add(found, patch, search)
+    found.push(patch)
+  }
+}
+
+inline fn add_flawed(seals: Queue, inside: Inside, band: Halves, edit found: List<Patch>) {
+  spec search = inside.search(band)
+
+  proved require seals.band_y == band.top
+  proved require is_next(seals, search, true) and has_found(found, search, true, seals.origin())
+  claim has_found(found, search, true, seals.origin() + row_width * block_height)
+
+  var rest = copy seals
+  while not rest.is_empty() {
+    invariant rest.band_y == seals.band_y
+      and rest.top == seals.top
+      and has_found(found, search, true, rest.position())
+    invariant every spot: Spot {
+      rest.has(spot) == (seals.has(spot) and spot >= rest.position())
+    }
+
+    decreases rest.origin() + row_width * block_height - rest.position()
+
+    inside.split_by_flaws(rest.take_first(), band, edit found)
+  }
+}
+
 fn leftmost_column(rim: [U128]) -> Column {
+  claim any row in rim { is_set(row, result) }
+
   var any_row = u128.zero
-  for row in rim { any_row = any_row.bit_or(row) }
+  for i, row in rim {
+    invariant every column in 0..row_width {
+      is_set(any_row, column) == any done in 0..i { is_set(rim[done], column) }
+    }
+
+    any_row = any_row.bit_or(row)
+  }
+
   Column.of(cells.first(any_row)) else panic("a cup has a rim")
 }

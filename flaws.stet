@@ -23,7 +23,7 @@ const few_runs = 4
 // It's enclosed if each run of the mask begins and ends with rim. Then neighboring seals in a row
 // have the same flaws, since each cell that's under only one of their masks is under a rim.
 pub type Inside {
-  rows: Halves,
+  pub readonly rows: Halves,
   pub readonly anchor: Column,
   is_wide: Bool,
   is_enclosed: Bool,

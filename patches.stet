@@ -12,7 +12,7 @@ pub const band_height = 512
 
 // A row that a cup's top may be on, which can be above the frame. The limit is that of a list's
 // size.
-type Offset = Int where -(1 << 56) <= it <= 1 << 56
+pub type Offset = Int where -(1 << 56) <= it <= 1 << 56
 
 // The number of the first place in one half of a row.
 type Start = u16 where it % 64 == 0

@@ -11,7 +11,8 @@ pub type Spot = i128
 // A place stands for the offset that puts the cup's column `anchor` on it.
 pub spec data Search { frame: List<U128>, cup: Cup, anchor: Column }
 
-pub spec fn x_of(spot: Int, anchor: Int) -> Int { spot.floor_mod(row_width) - anchor }
+pub spec fn place_of(spot: Int) -> Int { spot.floor_mod(row_width) }
+pub spec fn x_of(spot: Int, anchor: Int) -> Int { place_of(spot) - anchor }
 pub spec fn y_of(spot: Int) -> Int { spot.floor_div(row_width) }
 
 pub spec fn Search.seals(self, spot: Int) -> Bool {

@@ -5,7 +5,6 @@
 
 part proofs/stencil
 
-import masks
 import u128 { U128 }
 import ./cells { Column, is_set, row_width }
 import ./halves { Halves }
@@ -43,24 +42,6 @@ pub inline fn Block.remove(edit self, other: Block) {
 
   for k in 0..block_height { @low[k] &= ~other.low[k] }
   for k in 0..block_height { @high[k] &= ~other.high[k] }
-}
-
-// Visits each half of a row that has any places, in reading order. They're numbered from 0.
-pub inline fn Block.each_half(self, visit: fn(masks.Lane64, u64)) {
-  var words = [u64(0); 2 * block_height]
-  for k in 0..block_height {
-    words[2 * k] = @low[k]
-    words[2 * k + 1] = @high[k]
-  }
-
-  var left = masks.bitmask_x64(half => words[half] != 0)
-  while left != 0 {
-    decreases left
-
-    half = masks.first_set_bit(left)
-    visit(half, words[half])
-    left = masks.clear_first_set_bit(left)
-  }
 }
 
 type Growth = Int where 0 < it < 64

@@ -100,3 +100,7 @@ pub proof fn merging_joins(a: Patch, b: Patch) {
     Patch { ..a, places: a.places | b.places }.has(spot) == (a.has(spot) or b.has(spot))
   }
 }
+
+pub proof fn none_is_offered(search: Search) {
+  claim is_sound([], search) and every spot: Spot { not offers([], spot) }
+}

@@ -1,0 +1,86 @@
+// How far the scan has got, and why what it ends with is the plain scan's answer.
+
+part of fast
+
+// The seals with flaws are kept apart from those with none.
+spec fn is_wanted(search: Search, is_flawed: Bool, spot: Int) -> Bool {
+  search.seals(spot) and is_flawed == (search.flaws(spot) != 0)
+}
+
+// Whether the patches have all the seals of one kind that come before the spot `end`, and no
+// others.
+spec fn has_found(found: [Patch], search: Search, is_flawed: Bool, end: Int) -> Bool {
+  is_sound(found, search) and every spot: Spot {
+    offers(found, spot) == (spot < end and is_wanted(search, is_flawed, spot))
+  }
+}
+
+spec fn has_found_above(flawless: [Patch], flawed: [Patch], search: Search, y: Int) -> Bool {
+  opaque
+
+  has_found(flawless, search, false, row_width * y)
+    and has_found(flawed, search, true, row_width * y)
+}
+
+// Whether a queue has all of its block's seals of one kind, and no others.
+spec fn is_next(seals: Queue, search: Search, is_flawed: Bool) -> Bool {
+  every spot: Spot {
+    if seals.origin() <= spot < seals.origin() + row_width * block_height {
+      seals.has(spot) == is_wanted(search, is_flawed, spot)
+    }
+  }
+}
+
+proof fn stencils_find_seals(
+  rim_stencil: [Step],
+  inside_stencil: [Step],
+  inside: [U128],
+  search: Search,
+) {
+  require is_inside_of(inside, search.cup)
+  require is_stencil_of(rim_stencil, search.cup.rim, search.anchor),
+    is_stencil_of(inside_stencil, inside, search.anchor)
+  claim every spot: Spot {
+    search.seals(spot) == passes(rim_stencil, search.frame, place_of(spot), y_of(spot))
+      and if search.seals(spot) {
+        (search.flaws(spot) == 0)
+          == passes(inside_stencil, search.frame, place_of(spot), y_of(spot))
+      }
+  } by {
+    stencil.passes_where_flat(
+      rim_stencil,
+      search.cup.rim,
+      search.anchor,
+      search.frame,
+      place_of(spot),
+      y_of(spot),
+    )
+    stencil.passes_where_flat(
+      inside_stencil,
+      inside,
+      search.anchor,
+      search.frame,
+      place_of(spot),
+      y_of(spot),
+    )
+    if search.seals(spot) { flaws.seal_has_flaws(search, inside, spot) }
+  }
+}
+
+// A rim's first and last rows both have to be in the frame.
+proof fn seals_are_in_range(search: Search, first_y: Int, end_y: Int) {
+  spec rim = search.cup.rim
+  spec last = search.frame.size - end_y
+
+  require 0 <= -first_y < rim.size,
+    rim[-first_y] != u128.zero,
+    0 <= last < rim.size,
+    rim[last] != u128.zero
+
+  claim every spot: Spot {
+    if search.seals(spot) { row_width * first_y <= spot < row_width * end_y }
+  }
+
+  prove is_set(rim[-first_y], cells.first(rim[-first_y]))
+    and is_set(rim[last], cells.first(rim[last]))
+}
