@@ -8,7 +8,9 @@ import ./cells { Column, is_set, row_width }
 import ./cups { Cup }
 import ./flaws { Inside, is_inside_of }
 import ./halves { Halves }
-import ./patches { Offset, Patch, band_height, can_add, is_sound, offers }
+import ./patches {
+  Offset, Patch, band_height, can_add, is_in_rank, is_sound, offers, outranks, ties_are_in_order,
+}
 import ./plain
 import ./queue { Queue, Top }
 import ./ranking { Grasp }
@@ -57,8 +59,10 @@ pub simd fn scan(frame: [U128], cup: Cup) -> List<Grasp> {
   }
 
   prove done_y >= end_y and has_found_above(ranked, flawed, search, done_y)
-
+  spec flawless = ranked
+  proof flawless_seals_come_first(flawless, flawed, search, done_y)
   if not flawed.is_empty() { patches.add_ranked(edit ranked, flawed) }
+  proof ranking_loses_nothing(ranked, flawless, flawed, search, done_y)
   if ranked.is_empty() { return [] }
   patches.grasps_of(ranked, anchor, cup.best_score())
 }

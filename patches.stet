@@ -46,23 +46,38 @@ pub inline fn first_run(word: u64) -> (u64, u64) {
 
 // Adds patches to the end of `ranked`, from the fewest flaws to the most. Ties keep their order.
 pub fn add_ranked(edit ranked: List<Patch>, patches: [Patch]) {
+  proved require is_in_rank(ranked) and ties_are_in_order(patches)
+  proved require every first in ranked, second in patches { outranks(first, second) }
+  claim is_in_rank(ranked)
+  claim every patch in ranked { (old ranked).has(patch) or patches.has(patch) }
+  claim every patch in old ranked { ranked.has(patch) }
+  claim every patch in patches { ranked.has(patch) }
+
   // The patches with each number of flaws form a chain, which ends at `patches.size`.
   var most_flaws: Size = 0
-  for patch in patches { most_flaws = max(most_flaws, patch.flaws) }
+  for i, patch in patches {
+    invariant every done in 0..i { patches[done].flaws <= most_flaws }
+
+    most_flaws = max(most_flaws, patch.flaws)
+  }
+
   var firsts = List<Size>.filled(most_flaws + 1, patches.size)
   var next = List<Size>.filled(patches.size, 0)
   for i, patch in reverse patches {
-    // Every link leads to a later patch, so each chain ends.
-    invariant every first in firsts { first >= i }
-    invariant every j in i..patches.size { next[j] > j }
+    invariant every flaws, first in firsts { is_next_with(patches, flaws, i, first) }
+    invariant every j in i..patches.size { is_next_with(patches, patches[j].flaws, j + 1, next[j]) }
 
     next[i] = replace(edit firsts[patch.flaws], i)
   }
 
   ranked.reserve(patches.size)
-  for first in firsts {
+  for flaws, first in firsts {
+    invariant has_ranked(ranked, old ranked, patches, flaws, 0)
+
     var i = first
     while i < patches.size {
+      invariant i <= patches.size and (i == patches.size or patches[i].flaws == flaws)
+      invariant has_ranked(ranked, old ranked, patches, flaws, i)
       decreases patches.size - i
 
       ranked.push(patches[i])

@@ -84,3 +84,52 @@ proof fn seals_are_in_range(search: Search, first_y: Int, end_y: Int) {
   prove is_set(rim[-first_y], cells.first(rim[-first_y]))
     and is_set(rim[last], cells.first(rim[last]))
 }
+
+proof fn flawless_seals_come_first(flawless: [Patch], flawed: [Patch], search: Search, y: Int) {
+  require has_found_above(flawless, flawed, search, y)
+  claim is_in_rank(flawless) and ties_are_in_order(flawed)
+  claim every first in flawless, second in flawed { outranks(first, second) }
+
+  prove has_found(flawless, search, false, row_width * y)
+    and has_found(flawed, search, true, row_width * y)
+  prove every patch in flawless, spot: Spot {
+    if patch.has(spot) { offers(flawless, spot) and patch.flaws == 0 }
+  }
+
+  prove every patch in flawed, spot: Spot {
+    if patch.has(spot) { offers(flawed, spot) and patch.flaws > 0 }
+  }
+}
+
+// Whether the patches have every seal and nothing else, in the order that they're to be offered.
+spec fn is_answer(patches: [Patch], search: Search) -> Bool {
+  opaque
+
+  is_in_rank(patches) and (every patch in patches { patch.is_right(search) }) and every spot: Spot {
+    if search.seals(spot) { offers(patches, spot) }
+  }
+}
+
+proof fn ranking_loses_nothing(
+  ranked: [Patch],
+  flawless: [Patch],
+  flawed: [Patch],
+  search: Search,
+  y: Int,
+) {
+  require has_found_above(flawless, flawed, search, y), is_in_rank(ranked)
+  require every spot: Spot {
+    if search.seals(spot) { spot < row_width * y }
+  }
+
+  require every patch in ranked { flawless.has(patch) or flawed.has(patch) }
+  require every patch in flawless { ranked.has(patch) }
+  require every patch in flawed { ranked.has(patch) }
+  claim is_answer(ranked, search)
+
+  prove has_found(flawless, search, false, row_width * y)
+    and has_found(flawed, search, true, row_width * y)
+  prove every spot: Spot {
+    if offers(flawless, spot) or offers(flawed, spot) { offers(ranked, spot) }
+  }
+}

@@ -104,3 +104,36 @@ pub proof fn merging_joins(a: Patch, b: Patch) {
 pub proof fn none_is_offered(search: Search) {
   claim is_sound([], search) and every spot: Spot { not offers([], spot) }
 }
+
+pub spec fn is_in_rank(patches: [Patch]) -> Bool {
+  every j in 0..patches.size {
+    every i in 0..j { outranks(patches[i], patches[j]) }
+  }
+}
+
+// Whether `link` is the first patch from `start` on that has this many flaws, or else the end.
+spec fn is_next_with(patches: [Patch], flaws: Int, start: Int, link: Int) -> Bool {
+  0 <= start <= link <= patches.size
+    and (link == patches.size or patches[link].flaws == flaws)
+    and every i in start..link { patches[i].flaws != flaws }
+}
+
+// Whether the patches with fewer flaws have been ranked, and those with this many up to `end`.
+spec fn has_ranked(
+  ranked: [Patch],
+  before: [Patch],
+  patches: [Patch],
+  flaws: Int,
+  end: Int,
+) -> Bool {
+  is_in_rank(ranked)
+    and (every patch in ranked { before.has(patch) or patches.has(patch) })
+    and (every patch in before { ranked.has(patch) })
+    and every i, patch in patches {
+      if patch.flaws < flaws or patch.flaws == flaws and i < end {
+        ranked.has(patch)
+      } else {
+        every done in ranked { outranks(done, patch) }
+      }
+    }
+}
