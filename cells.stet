@@ -145,3 +145,13 @@ proof fn count_splits(row: U128, n: Int) {
 
   if n > 0 { count_splits(row, n - 1) }
 }
+
+pub proof fn counts_a_run(word: u64, start: Int, end: Int) {
+  require 0 <= start <= end <= 64, every k in 0..64 { has_bit(word, k) == (start <= k < end) }
+  claim word.count_ones() == end - start
+
+  counts_low_bits(word, 64)
+  prove every n in 0..=64 {
+    range_list(0, n).count(k => has_bit(word, k)) == min(n, end) - min(n, start)
+  }
+}

@@ -1,6 +1,6 @@
 // Grasps are found and ranked in patches, which are far fewer, and only then written out.
 
-part proofs/patches
+part proofs/grasps, proofs/patches
 
 import masks
 import ./cells { Column, row_width }
@@ -99,26 +99,44 @@ const batch_size = 1024
 // each run can store as many as the longest would, and the next overwrites the excess.
 pub simd fn grasps_of(patches: [Patch], anchor: Column, best_score: Int) -> List<Grasp> {
   require best_score >= 0
+  claim result == all_grasps(patches, anchor, best_score)
 
   var grasps = List<Grasp>(), numbers = [u16(0); batch_size + 128], done = 0
   grasps.reserve_exact(patches.sum(patch => patch.places.count_ones()) + lanes)
   while done < patches.size {
+    invariant grasps == all_grasps(patches[..done], anchor, best_score)
+
     Patch { band_y, flaws, .. } = patches[done]
     var count = 0
     loop {
+      invariant 0 <= count < 64 and done <= patches.size
+      invariant grasps + grasps_for(numbers[..count], anchor, band_y, best_score - flaws)
+        == all_grasps(patches[..done], anchor, best_score)
+
       while count < batch_size
           and patches.get(done) is some(patch)
           and patch.flaws == flaws
           and patch.band_y == band_y {
+        invariant 0 <= count < batch_size + 64 and done <= patches.size
+        invariant grasps + grasps_for(numbers[..count], anchor, band_y, best_score - flaws)
+          == all_grasps(patches[..done], anchor, best_score)
+
+        spec waiting = numbers[..count]
         count += patch.list_places(edit numbers[count..count + 128])
+        prove numbers[..count] == waiting + patch.numbers(64)
+        proof grasps_join(waiting, patch.numbers(64), anchor, band_y, best_score - flaws)
         done += 1
       }
 
       // Whole batches keep the result's vectors aligned as its first is, which is much faster.
       write(edit grasps, numbers, min(count, batch_size), anchor, band_y, best_score - flaws)
       if count < batch_size { break }
+      spec waiting = numbers[batch_size..count]
+      prove numbers[..count] == numbers[..batch_size] + waiting
+      proof grasps_join(numbers[..batch_size], waiting, anchor, band_y, best_score - flaws)
       numbers.copy_items(batch_size, 0, 64)
       count -= batch_size
+      prove numbers[..count] == waiting
     }
   }
 
@@ -127,16 +145,34 @@ pub simd fn grasps_of(patches: [Patch], anchor: Column, best_score: Int) -> List
 
 // Stores the numbers of the patch's places, followed by junk, and returns how many it has.
 inline fn Patch.list_places(self, edit numbers: [u16]) -> Int {
+  require numbers.size == 128
+  claim 0 <= result <= 64 and numbers[..result] == @numbers(64)
+
   var rest = @places, count = 0
+  spec var done = 0
   loop {
     invariant count + rest.count_ones() <= 64
+    invariant 0 <= count <= done <= 64 and numbers[..count] == @numbers(done)
+    invariant every k in 0..64 { has_bit(rest, k) == (has_bit(@places, k) and k >= done) }
 
     first = @start +% u16(masks.first_set_bit(rest))
     (run, after) = first_run(rest)
+    spec start = masks.first_set_bit(rest)
+    spec end = run_end(rest)
+    proof cells.counts_a_run(run, start, end)
+    proof gaps_add_nothing(self, done, start)
+    proof runs_count_up(self, start, end)
+
     edit spare = numbers[count..count + 64]
     for k in 0..64 { spare[k] = first +% u16(k) }
     count += run.count_ones()
-    if after == 0 { return count }
+    spec done = end
+    prove numbers[..count] == @numbers(done)
+    if after == 0 {
+      proof gaps_add_nothing(self, done, 64)
+      return count
+    }
+
     rest = after
   }
 }
@@ -151,14 +187,28 @@ simd fn write(
   score: Int,
 ) {
   require count <= batch_size, numbers.size >= batch_size + lanes
+  claim grasps == old grasps + grasps_for(numbers[..count], anchor, band_y, score)
 
   size = grasps.size + count
   for at in 0..count by lanes {
+    invariant grasps.size == (old grasps).size + at and grasps[..(old grasps).size] == old grasps
+    invariant every i in 0..at {
+      grasps[(old grasps).size + i] == grasp_for(numbers[i], anchor, band_y, score)
+    }
+
     // These have to be whole vectors of their own, or the pushes aren't vectorized.
     var xs = [i16(0); lanes], rows = [u16(0); lanes]
     for k in 0..lanes { xs[k] = i16(numbers[at + k] & 127) - i16(anchor) }
     for k in 0..lanes { rows[k] = numbers[at + k] >> 7 }
-    for k in 0..lanes { grasps.push(Grasp { x: xs[k], y: band_y + rows[k], score }) }
+    for k in 0..lanes {
+      invariant grasps.size == (old grasps).size + at + k
+        and grasps[..(old grasps).size] == old grasps
+      invariant every i in 0..at + k {
+        grasps[(old grasps).size + i] == grasp_for(numbers[i], anchor, band_y, score)
+      }
+
+      grasps.push(Grasp { x: xs[k], y: band_y + rows[k], score })
+    }
   }
 
   grasps.truncate(size)
