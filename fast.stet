@@ -5,7 +5,7 @@ part proofs/fast
 
 import u128 { U128 }
 import ./cells { Column, is_set, row_width }
-import ./cups { Cup }
+import ./cups { Cup, cell_count }
 import ./flaws { Inside, is_inside_of }
 import ./halves { Halves }
 import ./patches {
@@ -13,14 +13,17 @@ import ./patches {
 }
 import ./plain
 import ./queue { Queue, Top }
-import ./ranking { Grasp }
-import ./rules { lies_flat }
+import ./ranking { Grasp, is_ranked }
+import ./rules { all_seal, has_every_seal, has_offset, lies_flat }
 import ./search { Search, Spot, place_of, x_of, y_of }
 import ./stencil { Block, Step, block_height, is_stencil_of, passes, stencil_of }
 
 // Finds where the rim lies flat, and then where the inside does too. Only the seals that are left
 // have flaws to count.
 pub simd fn scan(frame: [U128], cup: Cup) -> List<Grasp> {
+  claim all_seal(frame, cup, result)
+  claim has_every_seal(frame, cup, result)
+  claim is_ranked(result)
   tested claim same as plain.scan
 
   // Every rim cell has to be inside the frame, so the 128 places for any one of them cover every
@@ -63,6 +66,7 @@ pub simd fn scan(frame: [U128], cup: Cup) -> List<Grasp> {
   proof flawless_seals_come_first(flawless, flawed, search, done_y)
   if not flawed.is_empty() { patches.add_ranked(edit ranked, flawed) }
   proof ranking_loses_nothing(ranked, flawless, flawed, search, done_y)
+  proof answers_keep_the_rules(ranked, search, cell_count(cup.mask, cup.mask.size))
   if ranked.is_empty() { return [] }
   patches.grasps_of(ranked, anchor, cup.best_score())
 }

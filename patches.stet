@@ -4,7 +4,7 @@ part proofs/grasps, proofs/patches
 
 import masks
 import ./cells { Column, row_width }
-import ./ranking { Grasp }
+import ./ranking { Grasp, is_earlier, is_ranked }
 import ./search { Search, Spot }
 
 // The number of rows in a band, whose places can then be numbered in 16 bits.

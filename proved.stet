@@ -36,7 +36,7 @@ pub proof fn a_round_rim_has_no_gap(diameter: Span, rim_width: Span, row: Size, 
 // The arm is never sent where a rim cell is over an edge, or on a cell whose bit is clear.
 pub proof fn no_grasp_leaks(frame: [U128], cup: Cup, row: Size, column: Size) {
   require row < cup.rim.size, column < 128, cup.rim[row].shr(column).low & 1 == 1
-  tested claim every grasp in scan(frame, cup) {
+  claim every grasp in scan(frame, cup) {
     0 <= grasp.x + column < 128
       and 0 <= grasp.y + row < frame.size
       and frame[grasp.y + row].shr(grasp.x + column).low & 1 == 1
@@ -49,7 +49,7 @@ pub proof fn no_grasp_leaks(frame: [U128], cup: Cup, row: Size, column: Size) {
 pub proof fn no_point_is_offered_twice(frame: [U128], cup: Cup) {
   spec grasps = scan(frame, cup)
 
-  tested claim every j in 0..grasps.size {
+  claim every j in 0..grasps.size {
     every i in 0..j { grasps[i].x != grasps[j].x or grasps[i].y != grasps[j].y }
   }
 }

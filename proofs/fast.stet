@@ -133,3 +133,39 @@ proof fn ranking_loses_nothing(
     if offers(flawless, spot) or offers(flawed, spot) { offers(ranked, spot) }
   }
 }
+
+proof fn answers_keep_the_rules(ranked: [Patch], search: Search, best_score: Int) {
+  spec grasps = patches.all_grasps(ranked, search.anchor, best_score)
+
+  require is_answer(ranked, search), 0 <= best_score <= Int.max_value()
+  require best_score == cell_count(search.cup.mask, search.cup.mask.size)
+  require any row in search.cup.rim { is_set(row, search.anchor) }
+
+  claim all_seal(search.frame, search.cup, grasps)
+  claim has_every_seal(search.frame, search.cup, grasps)
+  claim is_ranked(grasps)
+  claim if ranked.size == 0 {
+    every x: Int, y: Int { not lies_flat(search.frame, search.cup.rim, x, y) }
+  }
+
+  patches.patches_give_their_grasps(ranked, search.anchor, best_score)
+  patches.grasps_keep_their_rank(ranked, search.anchor, best_score)
+  prove every patch in ranked, grasp: Grasp {
+    if patch.gives(grasp, search.anchor, best_score) { all_seal(search.frame, search.cup, [grasp]) }
+  } by {
+    spot = patches.spot_of(grasp, search.anchor)
+    prove patch.is_right(search)
+    prove search.seals(spot) and search.flaws(spot) == patch.flaws
+    prove x_of(spot, search.anchor) == grasp.x and y_of(spot) == grasp.y
+  }
+
+  prove every x: Int, y: Int {
+    if lies_flat(search.frame, search.cup.rim, x, y) { has_offset(grasps, x, y) }
+  } by {
+    prove 0 <= x + search.anchor < row_width
+    spot = row_width * y + x + search.anchor
+    prove search.seals(spot)
+    prove offers(ranked, spot)
+    prove patches.has_spot(grasps, spot, search.anchor)
+  }
+}
