@@ -16,7 +16,7 @@ import ./queue { Queue, Top }
 import ./ranking { Grasp, is_ranked }
 import ./rules { all_seal, has_every_seal, has_offset, lies_flat }
 import ./search { Search, Spot, place_of, x_of, y_of }
-import ./stencil { Block, Step, block_height, is_stencil_of, passes, stencil_of }
+import ./stencil { Block, Step, block_height, is_stencil_of, passes, stays_above, stencil_of }
 
 // Finds where the rim lies flat, and then where the inside does too. Only the seals that are left
 // have flaws to count.
@@ -24,14 +24,14 @@ pub simd fn scan(frame: [U128], cup: Cup) -> List<Grasp> {
   claim all_seal(frame, cup, result)
   claim has_every_seal(frame, cup, result)
   claim is_ranked(result)
+  claim never panics
   tested claim same as plain.scan
 
   // Every rim cell has to be inside the frame, so the 128 places for any one of them cover every
   // seal, and so do the rows that keep its first and last ones in.
   anchor = leftmost_column(cup.rim)
-  first_y = -(cup.rim.find_where(row => row != u128.zero) else panic("a cup has a rim"))
-  end_y =
-    frame.size - (cup.rim.find_last_where(row => row != u128.zero) else panic("a cup has a rim"))
+  first_y = -(cup.rim.find_where(row => row != u128.zero) else never)
+  end_y = frame.size - (cup.rim.find_last_where(row => row != u128.zero) else never)
 
   inside_rows = List.filled_by(cup.rim.size, row => cells.without(cup.mask[row], cup.rim[row]))
   (rim_stencil, inside_stencil) = (stencil_of(cup.rim, anchor), stencil_of(inside_rows, anchor))
@@ -86,6 +86,9 @@ inline fn scan_block(
   spec y = band_y + top
 
   proved require band.top == band_y and has_found_above(flawless, flawed, search, y)
+  proved require top + block_height + inside.rows.low.size <= band.low.size
+  proved require stays_above(rim_stencil, search.cup.rim.size)
+    and stays_above(inside_stencil, search.cup.rim.size)
   proved require is_stencil_of(rim_stencil, search.cup.rim, search.anchor)
   proved require is_stencil_of(inside_stencil, inside.rows.source, search.anchor)
   claim has_found_above(flawless, flawed, search, y + block_height)
@@ -137,6 +140,7 @@ inline fn add_flawed(seals: Queue, inside: Inside, band: Halves, edit found: Lis
   spec search = inside.search(band)
 
   proved require seals.band_y == band.top
+  proved require seals.top + block_height + inside.rows.low.size <= band.low.size
   proved require is_next(seals, search, true) and has_found(found, search, true, seals.origin())
   claim has_found(found, search, true, seals.origin() + row_width * block_height)
 
@@ -156,6 +160,7 @@ inline fn add_flawed(seals: Queue, inside: Inside, band: Halves, edit found: Lis
 }
 
 fn leftmost_column(rim: [U128]) -> Column {
+  proved require any row in rim { row != u128.zero }
   claim any row in rim { is_set(row, result) }
 
   var any_row = u128.zero
@@ -167,5 +172,6 @@ fn leftmost_column(rim: [U128]) -> Column {
     any_row = any_row.bit_or(row)
   }
 
-  Column.of(cells.first(any_row)) else panic("a cup has a rim")
+  prove every row in rim { row == u128.zero or is_set(any_row, cells.first(row)) }
+  Column.of(cells.first(any_row)) else never
 }

@@ -69,12 +69,17 @@ pub spec fn Inside.search(self, band: Halves) -> Search {
   Search { frame: band.source, cup: @cup, anchor: @anchor }
 }
 
+// Whether a patch is in this band, which also has every row that's read below it.
+pub spec fn Inside.can_count(self, patch: Patch, band: Halves) -> Bool {
+  patch.band_y == band.top and Int(patch.start) / row_width + @rows.low.size <= band.low.size
+}
+
 // Counts the flaws of a patch's seals, and adds them to `parts` in patches that have one count
 // each.
 pub inline fn Inside.split_by_flaws(self, patch: Patch, band: Halves, edit parts: List<Patch>) {
   spec search = @search(band)
 
-  proved require patch.band_y == band.top and comes_next(patch, parts, search)
+  proved require @can_count(patch, band) and comes_next(patch, parts, search)
   claim has_gained(parts, old parts, patch, search)
 
   firsts = if @is_enclosed { patch.places & ~(patch.places <<% 1) } else { patch.places }
@@ -99,7 +104,7 @@ pub inline fn Inside.split_by_flaws(self, patch: Patch, band: Halves, edit parts
 simd fn Inside.split_and_merge(self, patch: Patch, band: Halves, edit parts: List<Patch>) {
   spec search = @search(band)
 
-  proved require patch.band_y == band.top and comes_next(patch, parts, search)
+  proved require @can_count(patch, band) and comes_next(patch, parts, search)
   claim has_gained(parts, old parts, patch, search)
 
   var places_with = [u64(0); 64], counts: u64 = 0, rest = patch
@@ -158,7 +163,7 @@ inline fn Inside.take_first(self, edit patch: Patch, band: Halves) -> Patch {
   spec search = @search(band)
 
   require patch.places != 0
-  proved require patch.band_y == band.top
+  proved require @can_count(patch, band)
   proved require every spot: Spot {
     if patch.has(spot) { search.seals(spot) }
   }
@@ -202,6 +207,7 @@ inline fn Inside.take_first(self, edit patch: Patch, band: Halves) -> Patch {
 // Counts the flaws at column x of the band's row `top`.
 inline fn Inside.flaws_at(self, band: Halves, x: Int, top: Size) -> Size {
   require -row_width < x < row_width
+  proved require top <= band.low.size - @rows.low.size
   claim result == flaw_count(band.source, @rows.source, x, band.top + top)
 
   var flaws = count_flaws(band, @rows.low, x, top)
@@ -218,10 +224,9 @@ inline fn Inside.flaws_at(self, band: Halves, x: Int, top: Size) -> Size {
 inline fn count_flaws(band: Halves, shape: [u64], x: Int, top: Size) -> Int {
   spec y = band.top + top
 
+  require top <= band.low.size - shape.size
   proved require shape.size < rows_at_once or shape.size % rows_at_once == 0
   claim result == flaws_in_words(band.source, shape, x, y, shape.size)
-
-  if top > band.low.size - shape.size { panic("a band has every row that's under the cup") }
 
   // Rotating the row takes no branch on x. The cells that wrapped around then count as not flat.
   (low, high) = (band.low[top..top + shape.size], band.high[top..top + shape.size])

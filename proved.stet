@@ -56,7 +56,7 @@ pub proof fn no_point_is_offered_twice(frame: [U128], cup: Cup) {
 
 // If a seal holds anywhere, the scan's first point scores at least as much.
 pub proof fn the_first_point_is_the_best(frame: [U128], cup: Cup, x: Int, y: Int) {
-  tested claim if score_at(frame, cup, x, y) is some(score) {
+  claim if score_at(frame, cup, x, y) is some(score) {
     scan(frame, cup).size > 0 and scan(frame, cup)[0].score >= score
   }
 }

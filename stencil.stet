@@ -58,13 +58,13 @@ pub type Step = start(Size) | join(Size) | lengthen(Growth) | keep(Distance)
 // brings equal rows together, and they share their steps. Its longest runs then come first too,
 // which rule out the most places.
 pub fn stencil_of(shape: [U128], anchor: Column) -> List<Step> {
-  claim is_stencil_of(result, shape, anchor)
+  claim is_stencil_of(result, shape, anchor) and stays_above(result, shape.size)
 
   var steps = List<Step>(), first = 0
   steps.reserve(4 * min(shape.size, row_width))
   for turn in 0..shape.size {
     invariant 0 <= first <= turn and (first == turn or turn < shape.size)
-    invariant steps.size == 0 or steps[0] is :start(_)
+    invariant is_orderly(steps, shape)
     invariant every row in 0..shape.size {
       if first <= turn_of(shape, row) <= turn { shape[row] == shape[row_in_turn(shape, first)] }
     }
@@ -81,7 +81,7 @@ pub fn stencil_of(shape: [U128], anchor: Column) -> List<Step> {
     // `known` is the length of the stretches. It can't shrink, so a shorter run starts again.
     var known = row_width + 1, column = cells.first(pattern)
     while column < row_width {
-      invariant steps.size == 0 or steps[0] is :start(_)
+      invariant is_orderly(steps, shape)
       invariant known > row_width
         or steps.size > 0 and has_stretch(steps, shape, first, turn + 1, known)
       invariant column == row_width or is_set(pattern, column)
@@ -99,7 +99,7 @@ pub fn stencil_of(shape: [U128], anchor: Column) -> List<Step> {
       if length < known {
         steps.push(:start(row_in_turn(shape, first)))
         for other in first + 1..turn + 1 {
-          invariant steps.size > 0 and steps[0] is :start(_)
+          invariant steps.size > 0 and is_orderly(steps, shape)
           invariant has_stretch(steps, shape, first, other, 1) and tests_the_same(steps, before)
 
           steps.push(:join(row_in_turn(shape, other)))
@@ -110,7 +110,7 @@ pub fn stencil_of(shape: [U128], anchor: Column) -> List<Step> {
 
       // Two stretches that touch or overlap make a longer one.
       while known < length {
-        invariant known <= length and steps.size > 0 and steps[0] is :start(_)
+        invariant known <= length and steps.size > 0 and is_orderly(steps, shape)
         invariant has_stretch(steps, shape, first, turn + 1, known)
           and tests_the_same(steps, before)
 
@@ -139,6 +139,7 @@ pub inline fn Block.keep_flat(edit self, stencil: [Step], band: Halves, top: Siz
   spec frame = band.source
   spec top_y = band.top + top
 
+  proved require stays_above(stencil, band.low.size - block_height - top)
   claim every row in 0..block_height, place in 0..row_width {
     @has(place, row) == ((old self).has(place, row) and passes(stencil, frame, place, top_y + row))
   }
@@ -169,12 +170,12 @@ pub inline fn Block.keep_flat(edit self, stencil: [Step], band: Halves, top: Siz
 }
 
 inline fn Block.keep_rows(edit self, band: Halves, top: Int) {
+  require 0 <= top <= band.low.size - block_height
   claim every row in 0..block_height, place in 0..row_width {
     @has(place, row)
       == ((old self).has(place, row) and is_flat(band.source, place, band.top + top + row))
   }
 
-  if top > band.low.size - block_height { panic("a band has every row that's under the shape") }
   (low, high) = (band.low[top..top + block_height], band.high[top..top + block_height])
   for k in 0..block_height { @low[k] &= low[k] }
   for k in 0..block_height { @high[k] &= high[k] }

@@ -67,6 +67,7 @@ pub fn scan(frame: [U128], cup: Cup) -> List<Grasp> {
   claim all_seal(frame, cup, result)
   claim has_every_seal(frame, cup, result)
   claim is_ranked(result)
+  claim never panics
   claim terminates
 
   fast.scan(frame, cup)

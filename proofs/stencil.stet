@@ -37,6 +37,17 @@ pub spec fn is_stencil_of(steps: [Step], shape: [U128], anchor: Int) -> Bool {
   }
 }
 
+// Whether the steps only read rows above this one.
+pub spec fn stays_above(steps: [Step], end: Int) -> Bool {
+  every step in steps {
+    if step is :start(row) | :join(row) { row < end }
+  }
+}
+
+spec fn is_orderly(steps: [Step], shape: [U128]) -> Bool {
+  (steps.size == 0 or steps[0] is :start(_)) and stays_above(steps, shape.size)
+}
+
 // The turn on which `stencil_of` takes a row. It's negative for one that's outside the shape.
 spec fn turn_of(shape: [U128], row: Int) -> Int { min(2 * row, 2 * (shape.size - row) - 1) }
 
