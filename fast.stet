@@ -21,11 +21,11 @@ import ./stencil { Block, Step, block_height, is_stencil_of, passes, stays_above
 // Finds where the rim lies flat, and then where the inside does too. Only the seals that are left
 // have flaws to count.
 pub simd fn scan(frame: [U128], cup: Cup) -> List<Grasp> {
+  claim same as plain.scan
   claim all_seal(frame, cup, result)
   claim has_every_seal(frame, cup, result)
   claim is_ranked(result)
   claim never panics
-  tested claim same as plain.scan
 
   // Every rim cell has to be inside the frame, so the 128 places for any one of them cover every
   // seal, and so do the rows that keep its first and last ones in.
@@ -67,8 +67,14 @@ pub simd fn scan(frame: [U128], cup: Cup) -> List<Grasp> {
   if not flawed.is_empty() { patches.add_ranked(edit ranked, flawed) }
   proof ranking_loses_nothing(ranked, flawless, flawed, search, done_y)
   proof answers_keep_the_rules(ranked, search, cell_count(cup.mask, cup.mask.size))
-  if ranked.is_empty() { return [] }
-  patches.grasps_of(ranked, anchor, cup.best_score())
+  grasps = if ranked.is_empty() {
+    List<Grasp>()
+  } else {
+    patches.grasps_of(ranked, anchor, cup.best_score())
+  }
+
+  proof rules.only_one_answer(frame, cup, grasps, plain.scan(frame, cup))
+  grasps
 }
 
 // Adds the seals in one block of rows to those that were found above it.

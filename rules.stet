@@ -3,7 +3,7 @@
 import u128 { U128 }
 import ./cells { is_set, row_width }
 import ./cups { Cup }
-import ./ranking { Grasp }
+import ./ranking { Grasp, is_earlier, is_ranked }
 
 // Nothing outside the frame is flat.
 pub spec fn is_flat(frame: [U128], x: Int, y: Int) -> Bool {
@@ -56,4 +56,21 @@ pub proof fn order_is_irrelevant(frame: [U128], cup: Cup, grasps: [Grasp], reord
   require is_permutation(reordered, grasps)
   claim if all_seal(frame, cup, grasps) { all_seal(frame, cup, reordered) }
   claim if has_every_seal(frame, cup, grasps) { has_every_seal(frame, cup, reordered) }
+}
+
+// The rules leave no choice of offsets, scores or order.
+pub proof fn only_one_answer(frame: [U128], cup: Cup, a: [Grasp], b: [Grasp]) {
+  require all_seal(frame, cup, a), has_every_seal(frame, cup, a), is_ranked(a)
+  require all_seal(frame, cup, b), has_every_seal(frame, cup, b), is_ranked(b)
+  claim a == b
+
+  prove every grasp in a { b.has(grasp) }
+  prove every grasp in b { a.has(grasp) }
+
+  same_members_sorted(
+    a,
+    b,
+    (first, second) => first.score > second.score
+      or first.score == second.score and is_earlier(first, second),
+  )
 }

@@ -64,6 +64,7 @@ pub fn score_at(frame: [U128], cup: Cup, x: Int, y: Int) -> Int? {
 // Returns every point where a seal holds, best first. Of two with the same score, the upper one
 // comes first, and then the one further left.
 pub fn scan(frame: [U128], cup: Cup) -> List<Grasp> {
+  claim same as plain.scan
   claim all_seal(frame, cup, result)
   claim has_every_seal(frame, cup, result)
   claim is_ranked(result)
