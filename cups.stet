@@ -34,6 +34,8 @@ pub fn Cup.new(rim: [U128], inside: [U128]) -> Cup fails CupError {
       and every row in 0..rim.size { result.mask[row] == rim[row].bit_or(inside[row]) }
   }
 
+  claim never panics
+
   if rim.size != inside.size { fail :heights_differ }
 
   // A cup with no rim would seal everywhere, even in the air beside the frame.
@@ -144,6 +146,7 @@ fn disc(side: Span, margin: Size) -> List<U128> {
 // The score of a point where every cell under the mask is flat.
 pub fn Cup.best_score(self) -> Int {
   claim result == cell_count(@mask, @mask.size)
+  claim never panics
 
   var total = 0
   for mask_row in @mask { total += cells.count(mask_row) }

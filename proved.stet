@@ -1,12 +1,11 @@
-// What must never happen to a planner, claimed of the package's public functions. The claims on
-// `scan` are only tested until the fast scan is proved to match the plain one. This file has no
+// What must never happen to a planner, claimed of the package's public functions. This file has no
 // "pub module" line, so the package's users can't import it.
 
 import u128 { U128 }
 import ./cells { is_set, row_width }
 import ./cups
 import ./rules { flat_count, flat_count_in_row, is_flat, lies_flat }
-import ./suction { Column, Cup, Span, scan, score_at, seal_holds }
+import ./suction { Column, Cup, Grasp, Span, scan, score_at, seal_holds }
 
 // `row_where` puts each answer in its own column's bit. The table stands for any caller's function.
 pub fn no_cell_is_misplaced(answers: [Bool; row_width]) -> U128 {
@@ -42,7 +41,7 @@ pub proof fn no_grasp_leaks(frame: [U128], cup: Cup, row: Size, column: Size) {
       and frame[grasp.y + row].shr(grasp.x + column).low & 1 == 1
   }
 
-  // This ties the bit to the rules' terms, which the claim needs once it's proved again.
+  // This ties the bit to the rules' terms.
   prove is_set(cup.rim[row], column)
 }
 
@@ -52,6 +51,12 @@ pub proof fn no_point_is_offered_twice(frame: [U128], cup: Cup) {
   claim every j in 0..grasps.size {
     every i in 0..j { grasps[i].x != grasps[j].x or grasps[i].y != grasps[j].y }
   }
+}
+
+// The scan offers just the points that score_at accepts, with the same scores. So what's claimed of
+// score_at below holds for the scan's scores too.
+pub proof fn the_scan_agrees_with_score_at(frame: [U128], cup: Cup, grasp: Grasp) {
+  claim scan(frame, cup).has(grasp) == (score_at(frame, cup, grasp.x, grasp.y) == grasp.score)
 }
 
 // If a seal holds anywhere, the scan's first point scores at least as much.

@@ -1,4 +1,4 @@
-// Generated frames seldom seal, so this tries what's claimed of `scan` on a planner's frames.
+// Tries what's claimed of `scan` on a planner's frames, with none of the claims' own terms.
 import /bench/scenes
 
 test "no grasp leaks or is offered twice, and no point scores more than the first" {

@@ -104,3 +104,15 @@ test "a cup with a blank margin is found at the furthest offsets in each directi
   expect scan(ends, Cup.parse("#\n.\n."))
     == [Grasp { x: 0, y: 0, score: 1 }, Grasp { x: 127, y: 0, score: 1 }]
 }
+
+// The claims don't cover a function that edits something, as one that reads a stream would.
+test "a row can be built by a function that keeps state" (row: U128) {
+  var asked = List<Int>()
+  built = row_where(column => {
+    asked.push(column)
+    row.shr(column).low & 1 == 1
+  })
+
+  expect built == row
+  expect asked == List.filled_by(row_width, column => column)
+}
