@@ -87,7 +87,6 @@ pub fn Cup.round(diameter: Span, rim_width: Span) -> Cup {
   rim = List.filled_by(diameter, row => cells.without(whole[row], inside[row]))
   proof margins_nest(diameter, rim_width)
   proof top_is_rim(diameter, rim_width)
-  prove is_set(rim[0], diameter / 2)
   Cup.new(rim, inside) catch _ { never }
 }
 
@@ -121,6 +120,7 @@ pub proof fn neighbors_are_in_the_circle(side: Span, margin: Span, column: Int, 
   }
 }
 
+// This is why a round cup always has a rim.
 proof fn top_is_rim(side: Span, margin: Span) {
   claim is_in_circle(side, 0, side / 2, 0) and not is_in_circle(side, margin, side / 2, 0)
 }

@@ -56,5 +56,4 @@ pub proof fn blank_rows_show_nothing(text: Str, symbol: u8, rows: [U128]) {
   claim every row, line in text.lines() { (rows[row] != u128.zero) == line.has(symbol) }
 
   prove every row in rows { row == u128.zero or is_set(row, cells.first(row)) }
-  prove every column in 0..cells.row_width { not is_set(u128.zero, column) }
 }

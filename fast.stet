@@ -42,6 +42,7 @@ pub simd fn scan(frame: [U128], cup: Cup) -> List<Grasp> {
   ranked.reserve(min(2 * frame.size, 1024))
   flawed.reserve(min(frame.size, 512))
 
+  // Both lists have every seal of their kind above row `done_y`, and there are none to begin with.
   spec search = Search { frame, cup, anchor }
   spec var done_y = first_y
   proof seals_are_in_range(search, first_y, end_y)
@@ -66,6 +67,8 @@ pub simd fn scan(frame: [U128], cup: Cup) -> List<Grasp> {
   proof flawless_seals_come_first(flawless, flawed, search, done_y)
   if not flawed.is_empty() { patches.add_ranked(edit ranked, flawed) }
   proof ranking_loses_nothing(ranked, flawless, flawed, search, done_y)
+
+  // These patches' grasps keep the rules, and so do the plain scan's. Only one list can.
   proof answers_keep_the_rules(ranked, search, cell_count(cup.mask, cup.mask.size))
   grasps = if ranked.is_empty() {
     List<Grasp>()
@@ -123,6 +126,7 @@ inline fn scan_block(
   add_flawed(Queue.of(sealed, band_y, top), inside, band, edit flawed)
 }
 
+// Seals with no flaws all score the same, so each half of a row is one patch.
 inline fn add_flawless(seals: Queue, edit found: List<Patch>, search: ProofOnly<Search>) {
   proved require is_next(seals, search, false) and has_found(found, search, false, seals.origin())
   claim has_found(found, search, false, seals.origin() + row_width * block_height)
@@ -142,6 +146,7 @@ inline fn add_flawless(seals: Queue, edit found: List<Patch>, search: ProofOnly<
   }
 }
 
+// The other seals have their flaws counted, which may split a half of a row into several patches.
 inline fn add_flawed(seals: Queue, inside: Inside, band: Halves, edit found: List<Patch>) {
   spec search = inside.search(band)
 

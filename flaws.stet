@@ -50,7 +50,6 @@ pub fn Inside.new(inside: [U128], cup: Cup, anchor: Column) -> Inside {
 
   var is_wide = false, is_enclosed = true
   for row, mask_row in cup.mask {
-    invariant is_wide or every done in 0..row { inside[done].high == 0 }
     invariant if is_enclosed {
       every done in 0..row { encloses(cup.mask[done], inside[done]) }
     }
@@ -141,7 +140,6 @@ simd fn Inside.split_and_merge(self, patch: Patch, band: Halves, edit parts: Lis
   }
 
   while counts != 0 {
-    invariant is_sound(parts, search)
     invariant every spot: Spot {
       offers(parts, spot)
         == (offers(old parts, spot) or patch.has(spot) and not has_bit(counts, search.flaws(spot)))
@@ -186,16 +184,6 @@ inline fn Inside.take_first(self, edit patch: Patch, band: Halves) -> Patch {
   part = Patch { ..patch, places: patch.places ^ after, flaws }
   spec length = if @is_enclosed { patches.run_end(patch.places) - first } else { 1 }
   proof {
-    prove every k in 0..64 { has_bit(part.places, k) == (first <= k < first + length) }
-    prove every k in 0..64 {
-      has_bit(patch.places, k) == (first <= k < first + length or has_bit(after, k))
-    }
-
-    prove every k in 0..64 {
-      if has_bit(after, k) { k >= first + length }
-    }
-
-    prove 0 < length <= 64 - first
     run_is_right(self, search, patch, part, first, length)
     splits_in_two(patch, part, Patch { ..patch, places: after }, first, length)
   }
@@ -243,8 +231,6 @@ inline fn count_flaws(band: Halves, shape: [u64], x: Int, top: Size) -> Int {
   var total = 0
   if shape.size < rows_at_once {
     for row, shape_row in shape {
-      invariant total == flaws_in_words(band.source, shape, x, y, row)
-
       total += (shape_row & ~(funnel(left[row], right[row], shift) & in_frame)).count_ones()
     }
 
@@ -266,12 +252,9 @@ inline fn count_flaws(band: Halves, shape: [u64], x: Int, top: Size) -> Int {
     }
 
     total += count
+
+    // So the last pass ends at the shape's last row.
     prove at % rows_at_once == 0
-    prove if at + rows_at_once > shape.size - rows_at_once { at + rows_at_once == shape.size }
-    prove total == flaws_in_words(band.source, shape, x, y, at + rows_at_once)
-    prove if at + rows_at_once > shape.size - rows_at_once {
-      total == flaws_in_words(band.source, shape, x, y, shape.size)
-    }
   }
 
   total

@@ -72,6 +72,7 @@ pub fn add_ranked(edit ranked: List<Patch>, patches: [Patch]) {
 
   ranked.reserve(patches.size)
   for flaws, first in firsts {
+    // The chains with fewer flaws have been added whole.
     invariant has_ranked(ranked, old ranked, patches, flaws, 0)
 
     var i = first
@@ -151,7 +152,6 @@ inline fn Patch.list_places(self, edit numbers: [u16]) -> Int {
   var rest = @places, count = 0
   spec var done = 0
   loop {
-    invariant count + rest.count_ones() <= 64
     invariant 0 <= count <= done <= 64 and numbers[..count] == @numbers(done)
     invariant every k in 0..64 { has_bit(rest, k) == (has_bit(@places, k) and k >= done) }
 
@@ -192,17 +192,12 @@ simd fn write(
   size = grasps.size + count
   for at in 0..count by lanes {
     invariant grasps.size == (old grasps).size + at and grasps[..(old grasps).size] == old grasps
-    invariant every i in 0..at {
-      grasps[(old grasps).size + i] == grasp_for(numbers[i], anchor, band_y, score)
-    }
 
     // These have to be whole vectors of their own, or the pushes aren't vectorized.
     var xs = [i16(0); lanes], rows = [u16(0); lanes]
     for k in 0..lanes { xs[k] = i16(numbers[at + k] & 127) - i16(anchor) }
     for k in 0..lanes { rows[k] = numbers[at + k] >> 7 }
     for k in 0..lanes {
-      invariant grasps.size == (old grasps).size + at + k
-        and grasps[..(old grasps).size] == old grasps
       invariant every i in 0..at + k {
         grasps[(old grasps).size + i] == grasp_for(numbers[i], anchor, band_y, score)
       }

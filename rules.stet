@@ -67,6 +67,7 @@ pub proof fn only_one_answer(frame: [U128], cup: Cup, a: [Grasp], b: [Grasp]) {
   prove every grasp in a { b.has(grasp) }
   prove every grasp in b { a.has(grasp) }
 
+  // They have the same grasps, and no two grasps tie.
   same_members_sorted(
     a,
     b,

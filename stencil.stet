@@ -69,6 +69,7 @@ pub fn stencil_of(shape: [U128], anchor: Column) -> List<Step> {
       if first <= turn_of(shape, row) <= turn { shape[row] == shape[row_in_turn(shape, first)] }
     }
 
+    // The steps so far test the rows whose turns came before `first`.
     invariant every cell: Cell {
       is_tested(steps, cell.right, cell.down)
         == (is_set(row_or_blank(shape, cell.down), anchor + cell.right)
@@ -81,7 +82,6 @@ pub fn stencil_of(shape: [U128], anchor: Column) -> List<Step> {
     // `known` is the length of the stretches. It can't shrink, so a shorter run starts again.
     var known = row_width + 1, column = cells.first(pattern)
     while column < row_width {
-      invariant is_orderly(steps, shape)
       invariant known > row_width
         or steps.size > 0 and has_stretch(steps, shape, first, turn + 1, known)
       invariant column == row_width or is_set(pattern, column)
@@ -99,7 +99,6 @@ pub fn stencil_of(shape: [U128], anchor: Column) -> List<Step> {
       if length < known {
         steps.push(:start(row_in_turn(shape, first)))
         for other in first + 1..turn + 1 {
-          invariant steps.size > 0 and is_orderly(steps, shape)
           invariant has_stretch(steps, shape, first, other, 1) and tests_the_same(steps, before)
 
           steps.push(:join(row_in_turn(shape, other)))
@@ -150,6 +149,7 @@ pub inline fn Block.keep_flat(edit self, stencil: [Step], band: Halves, top: Siz
       starts.has(place, row) == begins_stretch(stencil[..i], frame, place, top_y + row)
     }
 
+    // The places that are left are those that pass the steps so far.
     invariant every row in 0..block_height, place in 0..row_width {
       @has(place, row)
         == ((old self).has(place, row) and passes(stencil[..i], frame, place, top_y + row))

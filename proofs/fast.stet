@@ -80,9 +80,6 @@ proof fn seals_are_in_range(search: Search, first_y: Int, end_y: Int) {
   claim every spot: Spot {
     if search.seals(spot) { row_width * first_y <= spot < row_width * end_y }
   }
-
-  prove is_set(rim[-first_y], cells.first(rim[-first_y]))
-    and is_set(rim[last], cells.first(rim[last]))
 }
 
 proof fn flawless_seals_come_first(flawless: [Patch], flawed: [Patch], search: Search, y: Int) {
@@ -94,10 +91,6 @@ proof fn flawless_seals_come_first(flawless: [Patch], flawed: [Patch], search: S
     and has_found(flawed, search, true, row_width * y)
   prove every patch in flawless, spot: Spot {
     if patch.has(spot) { offers(flawless, spot) and patch.flaws == 0 }
-  }
-
-  prove every patch in flawed, spot: Spot {
-    if patch.has(spot) { offers(flawed, spot) and patch.flaws > 0 }
   }
 }
 
@@ -127,8 +120,6 @@ proof fn ranking_loses_nothing(
   require every patch in flawed { ranked.has(patch) }
   claim is_answer(ranked, search)
 
-  prove has_found(flawless, search, false, row_width * y)
-    and has_found(flawed, search, true, row_width * y)
   prove every spot: Spot {
     if offers(flawless, spot) or offers(flawed, spot) { offers(ranked, spot) }
   }
@@ -156,7 +147,6 @@ proof fn answers_keep_the_rules(ranked: [Patch], search: Search, best_score: Int
     spot = patches.spot_of(grasp, search.anchor)
     prove patch.is_right(search)
     prove search.seals(spot) and search.flaws(spot) == patch.flaws
-    prove x_of(spot, search.anchor) == grasp.x and y_of(spot) == grasp.y
   }
 
   prove every x: Int, y: Int {

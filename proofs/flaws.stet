@@ -283,7 +283,6 @@ proof fn run_is_right(
 
   claim part.is_right(search)
 
-  prove every k in first..first + length { patch.has(patch.origin() + k) }
   prove every spot: Spot {
     if part.has(spot) { search.seals(spot) and search.flaws(spot) == part.flaws }
   } by {

@@ -87,10 +87,6 @@ pub proof fn can_add(patches: [Patch], patch: Patch, search: Search) {
 
   prove every other in patches {
     if other.flaws == patch.flaws { outranks(other, patch) }
-  } by {
-    prove every spot: Spot {
-      if other.has(spot) { offers(patches, spot) }
-    }
   }
 }
 
