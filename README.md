@@ -61,15 +61,50 @@ A cup whose rim doesn't enclose its inside gains less, since each point with a b
 is then scored by itself.
 
 ## What's proved
-These hold for every frame and every cup. rules.stet states the terms cell by cell.
+These hold for every frame and every cup. rules.stet states the terms cell by cell, and proved.stet
+states what must never happen to a planner.
+
+**Scanning.** These are proved of the tuned code that `scan` runs.
+- `scan` gives exactly the offsets, scores and order of testing each offset in turn (plain.stet).
+- It offers every point where a seal holds, once each, and no others. So no rim cell is ever over an
+  edge, or on a cell that isn't flat.
+- Its points are in the order above, so the first is the best. Their scores are `score_at`'s.
 - `seal_holds` is true exactly when every rim cell is on a flat cell inside the frame, so nothing
   wraps.
 - `score_at` gives the number of flat cells under the mask, and no other cell can change it.
-- Testing each offset in turn (plain.stet) finds every offset where a seal holds, once each, and no
-  others, with those scores and in the order above.
-- `Cup.new` keeps the rim that it's given, and its mask is that rim and the inside.
-- `seal_holds` and `score_at` never panic, at any offset, and `scan` always ends.
+- `scan`, `seal_holds` and `score_at` never panic, and `scan` always ends.
 
-**That `scan` gives the same offsets, scores and order is only tested.** The tests compare it with
-plain.stet on a planner's frames and on generated frames and cups, and with a separate model that
-uses no bit operations. Reading drawings, `row_where` and the shapes of round cups are only tested too.
+**Making frames and cups.** None of these calls can panic either, unless `row_where`'s argument
+does.
+- `row_where` puts each column's answer in that column's bit. That's proved for a function that
+  looks its answers up in a table, whatever the table holds.
+- `parse_frame` and `Cup.parse` give a row for each line, and put each symbol in its own cell. They
+  accept just the drawings whose lines fit and whose symbols are known, though a cup also needs a
+  rim.
+- `Cup.new` keeps the rim that it's given, and its mask is that rim and the inside.
+- `Cup.round` has just the cells and the rim that NOTES.md describes, at every size. Each cell
+  inside the rim has the cup on all four sides, so the rim has no gap but at a corner.
+- `best_score` is the number of cells in the mask.
+
+**Where the proofs stop.** No rule rests on a check at run time.
+- They assume that memory doesn't run out, and say nothing about speed. They rely on Stet's own
+  library, which splits a drawing into lines, for instance.
+- They're about the source. The vector instructions that it's compiled to are only tested.
+  test/vector_code.sh compares an optimized `scan` with the plain one, and a build with AVX-512 with
+  one without it. On a processor that lacks AVX-512, that version isn't run.
+- `row_where` with a function that changes something as it goes is only tested.
+- Which error a refused drawing or cup gets, and its row and column, are only tested.
+
+The tests also compare `scan` with a separate model that uses no bit operations, in case the rules
+themselves are misstated.
+
+### How the scan's proof goes
+Each stage has claims about what it does, and the lemmas that join them are in proofs/.
+
+| Stage | What it's proved to do |
+|-|-|
+| stencil.stet | Keeps just the places where a shape lies flat. |
+| queue.stet | Hands out those places in reading order, half a row at a time. |
+| flaws.stet | Gives each seal the number of points by which it misses the best score. |
+| patches.stet | Ranks the seals and writes out their grasps, without losing or repeating one. |
+| fast.stet | Covers every row that can seal. Its answer keeps the rules, and only one answer can. |
