@@ -212,7 +212,7 @@ inline fn Inside.flaws_at(self, band: Halves, x: Int, top: Size) -> Size {
 inline fn count_flaws(band: Halves, shape: [u64], x: Int, top: Size) -> Int {
   spec y = band.top + top
 
-  require top <= band.low.size - shape.size
+  require -row_width < x < 2 * row_width, top <= band.low.size - shape.size
   proved require shape.size < rows_at_once or shape.size % rows_at_once == 0
   claim result == flaws_in_words(band.source, shape, x, y, shape.size)
 

@@ -36,12 +36,16 @@ spec fn flaws_in_words(frame: [U128], shape: [u64], x: Int, y: Int, rows: Int) -
 spec fn flaws_in_word(frame: [U128], word: u64, x: Int, y: Int) -> Int {
   opaque
 
-  (word & ~cells.window(row_or_blank(frame, y), x).low).count_ones()
+  // A proof's numbers have no limit, and an importer has to show that `window` is given an Int.
+  flat = if -row_width < x < row_width { cells.window(row_or_blank(frame, y), x).low } else { 0 }
+  (word & ~flat).count_ones()
 }
 
 proof fn rotating_finds_the_window(row: U128, x: Int) {
   spec left = if x & 64 == 0 { row.low } else { row.high }
   spec right = if x & 64 == 0 { row.high } else { row.low }
+
+  require -row_width < x < 2 * row_width
 
   claim funnel(left, right, x & 63) & cells.window(u128.max_value, x).low
     == cells.window(row, x).low
