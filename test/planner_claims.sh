@@ -22,6 +22,8 @@ fn best_grasp(frame: [U128], cup: Cup) -> Grasp? {
     if score_at(frame, cup, x, y) is some(score) { result is some(best) and best.score >= score }
   }
 
+  claim never panics
+
   suction.scan(frame, cup).first()
 }
 
