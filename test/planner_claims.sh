@@ -1,5 +1,6 @@
 #!/bin/sh
-# Releases a planner that makes claims of its own about each of the package's calls.
+# Releases a planner that makes claims of its own about each of the package's calls: what it
+# returns, that it never panics and that it ends.
 #
 # Its release proves again whichever of the package's claims it relies on, and may assume less than
 # this project's own proofs do. So a claim that's proved here could still be no use to a user.
@@ -23,42 +24,55 @@ fn best_grasp(frame: [U128], cup: Cup) -> Grasp? {
   }
 
   claim never panics
+  claim terminates
 
   suction.scan(frame, cup).first()
 }
 
 fn is_flawless(frame: [U128], cup: Cup, x: Int, y: Int) -> Bool {
   claim result == (score_at(frame, cup, x, y) == cup.best_score())
+  claim never panics
+  claim terminates
 
   seal_holds(frame, cup, x, y) and score_at(frame, cup, x, y) == cup.best_score()
 }
 
 fn near_cells(depths: [u16; 128]) -> U128 {
   claim every column in 0..128 { (result.shr(column).low & 1 == 1) == (depths[column] < 900) }
+  claim never panics
+  claim terminates
 
   suction.row_where(column => depths[column] < 900)
 }
 
 fn drawn_frame(text: Str) -> List<U128> {
   claim if succeeds { result.size == text.lines().size }
+  claim never panics
+  claim terminates
 
   suction.parse_frame(text)
 }
 
 fn drawn_cup(text: Str) -> Cup {
   claim if succeeds { result.mask.size == text.lines().size }
+  claim never panics
+  claim terminates
 
   Cup.parse(text)
 }
 
 fn round_cup(diameter: Span) -> Cup {
   claim result.mask.size == diameter
+  claim never panics
+  claim terminates
 
   Cup.round(diameter, rim_width: 2)
 }
 
 fn solid_cup(rows: [U128]) -> Cup {
   claim if succeeds { result.rim == rows }
+  claim never panics
+  claim terminates
 
   Cup.new(rows, rows)
 }
