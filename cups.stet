@@ -7,7 +7,7 @@ import ./drawing { DrawingError }
 // A cup's rows are laid out as a frame's are. Its mask is the rim, which has to be flat for a seal
 // to hold, together with the cells inside the rim, which only add to the score.
 pub type Cup { pub readonly rim: List<U128>, pub readonly mask: List<U128> }
-  claim @rim.size == @mask.size
+  where rim.size == mask.size
   claim any row in @rim { row != u128.zero }
   claim every row in 0..@rim.size {
     every column in 0..cells.row_width {

@@ -215,6 +215,7 @@ inline fn count_flaws(band: Halves, shape: [u64], x: Int, top: Size) -> Int {
   require -row_width < x < 2 * row_width, top <= band.low.size - shape.size
   proved require shape.size < rows_at_once or shape.size % rows_at_once == 0
   claim result == flaws_in_words(band.source, shape, x, y, shape.size)
+  claim 0 <= result <= 64 * shape.size
 
   // Rotating the row takes no branch on x. The cells that wrapped around then count as not flat.
   (low, high) = (band.low[top..top + shape.size], band.high[top..top + shape.size])
