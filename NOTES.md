@@ -1,6 +1,11 @@
 # Notes
 
 ## Open questions about the spec
+- **Should a thin round cup notice a diagonal crack?** With a `rim_width` of 1, some rim cells only
+  touch at a corner, and a crack that's one cell wide can pass between them. So `Cup.round(7, 1)` is
+  offered, at 33 of 37, on a parcel that's cracked right across the cup. That keeps SPEC.md's rule,
+  since every rim cell is flat, but a real cup might leak there. A width of 2 has no such gap.
+  `Cup.round` could instead fill in those corners, and a thin cup would then have fewer grasps.
 - **What is a score?** SPEC.md only says that it depends on the cells under the mask. If the mask
   were the rim alone, every point that seals would score the same. So a cup's mask is its rim and
   the cells that the caller marks as inside it, and a score is the number of flat cells under both.

@@ -83,7 +83,8 @@ does.
   rim.
 - `Cup.new` keeps the rim that it's given, and its mask is that rim and the inside.
 - `Cup.round` has just the cells and the rim that NOTES.md describes, at every size. Each cell
-  inside the rim has the cup on all four sides, so the rim has no gap but at a corner.
+  inside the rim has the cup on all four sides, so the rim has no gap but at a corner. A rim that's
+  at least two cells wide has none there either.
 - `best_score` is the number of cells in the mask.
 
 **Where the proofs stop.** No rule rests on a check at run time.

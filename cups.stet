@@ -120,6 +120,15 @@ pub proof fn neighbors_are_in_the_circle(side: Span, margin: Span, column: Int, 
   }
 }
 
+pub proof fn corners_are_in_the_circle(side: Span, margin: Span, column: Int, row: Int) {
+  claim if margin >= 2 and is_in_circle(side, margin, column, row) {
+    is_in_circle(side, 0, column - 1, row - 1)
+      and is_in_circle(side, 0, column + 1, row - 1)
+      and is_in_circle(side, 0, column - 1, row + 1)
+      and is_in_circle(side, 0, column + 1, row + 1)
+  }
+}
+
 // This is why a round cup always has a rim.
 proof fn top_is_rim(side: Span, margin: Span) {
   claim is_in_circle(side, 0, side / 2, 0) and not is_in_circle(side, margin, side / 2, 0)

@@ -32,6 +32,29 @@ pub proof fn a_round_rim_has_no_gap(diameter: Span, rim_width: Span, row: Size, 
   cups.neighbors_are_in_the_circle(diameter, rim_width, column, row)
 }
 
+// Nor can it get in by a diagonal crack, if the rim is at least two cells wide.
+pub proof fn a_wide_rim_has_no_gap_at_a_corner(
+  diameter: Span,
+  rim_width: Span,
+  row: Size,
+  column: Column,
+) {
+  spec cup = Cup.round(diameter, rim_width)
+
+  require row < diameter, rim_width >= 2
+
+  claim if is_set(cup.mask[row], column) and not is_set(cup.rim[row], column) {
+    0 < row < diameter - 1
+      and is_set(cup.mask[row - 1], column - 1)
+      and is_set(cup.mask[row - 1], column + 1)
+      and is_set(cup.mask[row + 1], column - 1)
+      and is_set(cup.mask[row + 1], column + 1)
+  }
+
+  cups.neighbors_are_in_the_circle(diameter, rim_width, column, row)
+  cups.corners_are_in_the_circle(diameter, rim_width, column, row)
+}
+
 // The arm is never sent where a rim cell is over an edge, or on a cell whose bit is clear.
 pub proof fn no_grasp_leaks(frame: [U128], cup: Cup, row: Size, column: Size) {
   require row < cup.rim.size, column < 128, cup.rim[row].shr(column).low & 1 == 1

@@ -35,6 +35,13 @@ test "one broken cell under the rim breaks the seal, and one inside it costs a p
   expect seal_holds(frame, Cup.parse(ring), 0, 0) == (expected is not none)
 }
 
+// NOTES.md asks the owner whether the thin rim should.
+test "a thin round rim seals across a diagonal crack, and one that's two cells wide doesn't" {
+  frame = List.filled_by(7, y => row_where(x => x < 7 and x != y + 1))
+  expect scan(frame, Cup.round(7, rim_width: 1)) == [Grasp { x: 0, y: 0, score: 33 }]
+  expect scan(frame, Cup.round(7, rim_width: 2)) == []
+}
+
 test "a rim can touch each edge of a flat frame, but can't cross it" {
   frame = List.filled(4, u128.max_value)
   x = each(
