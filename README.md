@@ -82,6 +82,8 @@ does.
   accept just the drawings whose lines fit and whose symbols are known, though a cup also needs a
   rim.
 - `Cup.new` keeps the rim that it's given, and its mask is that rim and the inside.
+- An error names a fault that the drawing or the cup really has. If it gives a row, that's the first
+  one with a fault.
 - `Cup.round` has just the cells and the rim that NOTES.md describes, at every size. Each cell
   inside the rim has the cup on all four sides, so the rim has no gap but at a corner. A rim that's
   at least two cells wide has none there either.
@@ -94,7 +96,7 @@ does.
   test/vector_code.sh compares an optimized `scan` with the plain one, and a build with AVX-512 with
   one without it. On a processor that lacks AVX-512, that version isn't run.
 - `row_where` with a function that changes something as it goes is only tested.
-- Which error a refused drawing or cup gets, and its row and column, are only tested.
+- The wording of the errors' messages is only tested.
 
 The tests also compare `scan` with a separate model that uses no bit operations, in case the rules
 themselves are misstated.

@@ -29,6 +29,7 @@ pub CupError is Shown {
 // Makes a cup from its rim and the cells inside it. A cell that's in both is part of the rim.
 pub fn Cup.new(rim: [U128], inside: [U128]) -> Cup fails CupError {
   claim fails == (rim.size != inside.size or every row in rim { row == u128.zero })
+  claim (fails :heights_differ) == (rim.size != inside.size)
   claim if succeeds {
     result.rim == rim
       and every row in 0..rim.size { result.mask[row] == rim[row].bit_or(inside[row]) }
@@ -58,6 +59,8 @@ pub fn Cup.parse(text: Str) -> Cup fails DrawingError | CupError {
     }
   }
 
+  claim if fails DrawingError(error) { drawing.is_fault(text, "#o.", error) }
+  claim if fails CupError(error) { error == :no_rim and drawing.is_valid(text, "#o.") }
   claim never panics
 
   drawing.check(text, allowed: "#o.")

@@ -15,6 +15,9 @@ test "a cup needs a rim, and an inside of the same height" {
   expect Cup.parse("oo\n..") fails :no_rim
   expect Cup.new([u128.max_value], []) fails :heights_differ
   expect Cup.parse("#x#") fails :unknown_symbol(0, 1)
+  expect "{CupError.no_rim}" == "the cup has no rim cells"
+  expect "{CupError.heights_differ}"
+    == "the cup's rim and its inside have different numbers of rows"
 }
 
 test "round cups" {

@@ -38,6 +38,7 @@ pub fn row_where(is_flat: fn(Column) -> Bool) -> U128 {
 pub fn parse_frame(text: Str) -> List<U128> fails DrawingError {
   claim succeeds == drawing.is_valid(text, "#.")
   claim if succeeds { drawing.shows(text, '#', result) }
+  claim if fails error { drawing.is_fault(text, "#.", error) }
   claim never panics
 
   drawing.check(text, allowed: "#.")
