@@ -26,9 +26,7 @@ pub inline fn Block.full() -> Block {
 }
 
 pub inline fn Block.is_empty(self) -> Bool {
-  claim if result {
-    every row in 0..block_height, place in 0..row_width { not @has(place, row) }
-  }
+  claim result == every row in 0..block_height, place in 0..row_width { not @has(place, row) }
 
   var any_row: u64 = 0
   for k in 0..block_height { any_row |= @low[k] | @high[k] }
