@@ -81,19 +81,6 @@ pub inline fn next(row: U128, start: Int) -> Int {
   min(start + first(window(row, start)), row_width)
 }
 
-// Returns the row without its leftmost set cell.
-pub inline fn without_first(row: U128) -> U128 {
-  claim every column in 0..row_width {
-    is_set(result, column) == (is_set(row, column) and column != first(row))
-  }
-
-  if row.low != 0 {
-    U128 { ..row, low: masks.clear_first_set_bit(row.low) }
-  } else {
-    U128 { high: masks.clear_first_set_bit(row.high) }
-  }
-}
-
 pub spec fn is_stretch(row: U128, start: Int, length: Int) -> Bool {
   every column in start..start + length { is_set(row, column) }
 }
