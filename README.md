@@ -93,8 +93,9 @@ does.
 - They assume that memory doesn't run out, and say nothing about speed. They rely on Stet's own
   library, which splits a drawing into lines, for instance.
 - They're about the source. The vector instructions that it's compiled to are only tested.
-  test/vector_code.sh compares an optimized `scan` with the plain one, and a build with AVX-512 with
-  one without it. On a processor that lacks AVX-512, that version isn't run.
+  test/vector_code.sh compares an optimized `scan` with the plain one, and a build without AVX-512
+  with `score_at`. Only the versions that the testing machine chooses are run, so on x86-64 that
+  leaves out arm64's and the one for processors without AVX2.
 - `row_where` with a function that changes something as it goes is only tested.
 - The wording of the errors' messages is only tested.
 

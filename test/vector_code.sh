@@ -17,3 +17,7 @@ if [ "$wide" != "$narrow" ]; then
   echo "with AVX-512: $wide; without it: $narrow" >&2
   exit 1
 fi
+
+# The planner's three round cups leave out much of that code.
+stet build test/odd_cups.stet --no-avx512 -o "$builds/odd_cups"
+"$builds/odd_cups"
