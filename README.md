@@ -32,9 +32,15 @@ cells inside it. A grasp's `x` and `y` say where the top left corner of the cup'
 | `seal_holds(frame, cup, x, y)` | Says whether every rim cell is on a flat cell. |
 | `score_at(frame, cup, x, y)` | Returns the score there, or none if the seal wouldn't hold. |
 | `Cup.new(rim, inside)` | Makes a cup from two lists of rows. It fails if their heights differ, or there's no rim. |
-| `Cup.round(diameter, rim_width)` | Makes a round cup. A rim that's one cell wide can miss a diagonal crack. |
+| `Cup.round(diameter, rim_width)` | Makes a round cup. Each size is a `Span`, from 1 to 128. A rim that's one cell wide can miss a diagonal crack. |
 | `Cup.parse(drawing)`, `parse_frame(drawing)` | Read a drawing, and fail on an unknown symbol or a line of over 128 cells. |
 | `row_where(is_flat)` | Builds a row by asking about each column. |
+
+Passing a number that isn't a `Span` panics, so test one that comes from outside with
+`suction.Span.of(n)`.
+
+A program that calls `scan` proves part of this package again, which adds about half a minute to its
+first `stet prove` or `stet release`.
 
 To see a cup placed on a carton, run `stet build demo/main.stet -o tmp/demo && tmp/demo`.
 
@@ -75,7 +81,7 @@ states what must never happen to a planner.
 - `scan`, `seal_holds` and `score_at` never panic, and `scan` always ends.
 
 **Making frames and cups.** None of these calls can panic either, unless `row_where`'s argument
-does.
+does, or `Cup.round` is passed a size that's out of range.
 - `row_where` puts each column's answer in that column's bit. That's proved for a function that
   looks its answers up in a table, whatever the table holds.
 - `parse_frame` and `Cup.parse` give a row for each line, and put each symbol in its own cell. They
@@ -89,13 +95,17 @@ does.
   at least two cells wide has none there either.
 - `best_score` is the number of cells in the mask.
 
-**Where the proofs stop.** No rule rests on a check at run time.
+**Where the proofs stop.** The range of `Cup.round`'s sizes is checked on every call, unless the
+caller proves it. No other rule rests on a check at run time.
 - They assume that memory doesn't run out, and say nothing about speed. They rely on Stet's own
   library, which splits a drawing into lines, for instance.
 - They're about the source. The vector instructions that it's compiled to are only tested.
   test/vector_code.sh compares an optimized `scan` with the plain one, and a build without AVX-512
   with `score_at`. Only the versions that the testing machine chooses are run, so on x86-64 that
   leaves out arm64's and the one for processors without AVX2.
+- A program under `must not panic` can't call `scan` or `Cup.round`, since some of their guards are
+  only ruled out by this package's claims. It can put `claim never panics` on its own function
+  instead, as test/planner_claims.sh does.
 - `row_where` with a function that changes something as it goes is only tested.
 - The wording of the errors' messages is only tested.
 
