@@ -110,6 +110,7 @@ inline fn scan_block(
   whole.keep_flat(inside_stencil, band, top)
   sealed.remove(whole)
 
+  // Now `whole` has the block's flawless seals, and `sealed` has the others.
   prove every spot: Spot {
     if y <= y_of(spot) < y + block_height {
       whole.has(place_of(spot), y_of(spot) - y) == is_wanted(search, false, spot)

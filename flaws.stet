@@ -239,6 +239,7 @@ inline fn count_flaws(band: Halves, shape: [u64], x: Int, top: Size) -> Int {
   }
 
   for at in 0..=shape.size - rows_at_once by rows_at_once {
+    // The rows above `at` have been counted.
     invariant total == flaws_in_words(band.source, shape, x, y, at)
 
     var flaws = [u64(0); rows_at_once], count = 0

@@ -64,10 +64,11 @@ pub proof fn only_one_answer(frame: [U128], cup: Cup, a: [Grasp], b: [Grasp]) {
   require all_seal(frame, cup, b), has_every_seal(frame, cup, b), is_ranked(b)
   claim a == b
 
+  // Each has only seals, and has them all, so it has the other's grasps.
   prove every grasp in a { b.has(grasp) }
   prove every grasp in b { a.has(grasp) }
 
-  // They have the same grasps, and no two grasps tie.
+  // No two grasps tie, so their order is the same too.
   same_members_sorted(
     a,
     b,

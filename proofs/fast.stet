@@ -145,16 +145,13 @@ proof fn answers_keep_the_rules(ranked: [Patch], search: Search, best_score: Int
     if patch.gives(grasp, search.anchor, best_score) { all_seal(search.frame, search.cup, [grasp]) }
   } by {
     spot = patches.spot_of(grasp, search.anchor)
-    prove patch.is_right(search)
     prove search.seals(spot) and search.flaws(spot) == patch.flaws
   }
 
   prove every x: Int, y: Int {
     if lies_flat(search.frame, search.cup.rim, x, y) { has_offset(grasps, x, y) }
   } by {
-    prove 0 <= x + search.anchor < row_width
     spot = row_width * y + x + search.anchor
-    prove search.seals(spot)
     prove offers(ranked, spot)
     prove patches.has_spot(grasps, spot, search.anchor)
   }
