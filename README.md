@@ -32,9 +32,12 @@ cells inside it. A grasp's `x` and `y` say where the top left corner of the cup'
 | `seal_holds(frame, cup, x, y)` | Says whether every rim cell is on a flat cell. |
 | `score_at(frame, cup, x, y)` | Returns the score there, or none if the seal wouldn't hold. |
 | `Cup.new(rim, inside)` | Makes a cup from two lists of rows. It fails if their heights differ, or there's no rim. |
-| `Cup.round(diameter, rim_width)` | Makes a round cup. Each size is a `Span`, from 1 to 128. A rim that's one cell wide can miss a diagonal crack. |
+| `Cup.round(diameter, rim_width)` | Makes a round cup. Each size is a `Span`, from 1 to 128. |
 | `Cup.parse(drawing)`, `parse_frame(drawing)` | Read a drawing, and fail on an unknown symbol or a line of over 128 cells. |
 | `row_where(is_flat)` | Builds a row by asking about each column. |
+
+A cup that you draw, or make with `Cup.new`, stays just as you gave it. So its rim can have a gap
+where two cells only touch at a corner, and a diagonal crack can pass between them unnoticed.
 
 Passing a number that isn't a `Span` panics, so test one that comes from outside with
 `suction.Span.of(n)`.
@@ -49,7 +52,7 @@ The scan tests the rim against 32 rows of offsets at once, and leaves them as so
 It scores and ranks whole runs of neighboring seals, and then writes the grasps with vector stores.
 
 These times are from one x86-64 core with AVX-512. A planner that scans 20,000 frames of 96 to 480
-rows with three cups, and reads all 286 million grasps, takes 0.48 s and 4 MB. Nearly a third of that
+rows with three cups, and reads all 284 million grasps, takes 0.48 s and 4 MB. Nearly a third of that
 time is its own reading, and with only AVX2 it takes 0.63 s. To measure your own, run
 `stet build bench/planner.stet -o tmp/planner && tmp/planner`.
 
@@ -90,9 +93,9 @@ does, or `Cup.round` is passed a size that's out of range.
 - `Cup.new` keeps the rim that it's given, and its mask is that rim and the inside.
 - An error names a fault that the drawing or the cup really has. If it gives a row, that's the first
   one with a fault.
-- `Cup.round` has just the cells and the rim that NOTES.md describes, at every size. Each cell
-  inside the rim has the cup on all four sides, so the rim has no gap but at a corner. A rim that's
-  at least two cells wide has none there either.
+- `Cup.round` has just the cells and the rim that NOTES.md describes, at every size. No cell
+  inside the rim touches one outside the cup, by a side or by a corner. Only a rim that's one cell
+  wide has to be thickened for that.
 - `best_score` is the number of cells in the mask.
 
 **Where the proofs stop.** The range of `Cup.round`'s sizes is checked on every call, unless the

@@ -27,6 +27,8 @@ pub CupError is Shown {
 }
 
 // Makes a cup from its rim and the cells inside it. A cell that's in both is part of the rim.
+// The rim is kept as it's given. Where its cells only touch at a corner, a diagonal crack can pass
+// between them unnoticed.
 pub fn Cup.new(rim: [U128], inside: [U128]) -> Cup fails CupError {
   claim fails == (rim.size != inside.size or every row in rim { row == u128.zero })
   claim (fails :heights_differ) == (rim.size != inside.size)
@@ -44,7 +46,8 @@ pub fn Cup.new(rim: [U128], inside: [U128]) -> Cup fails CupError {
   Cup { rim, mask: List.filled_by(rim.size, row => rim[row].bit_or(inside[row])) }
 }
 
-// Reads a cup from a drawing, in which '#' is the rim, 'o' is inside it and '.' is neither.
+// Reads a cup from a drawing, in which '#' is the rim, 'o' is inside it and '.' is neither. As
+// with `Cup.new`, any gap in the rim is kept.
 pub fn Cup.parse(text: Str) -> Cup fails DrawingError | CupError {
   spec lines = text.lines()
 
@@ -69,9 +72,8 @@ pub fn Cup.parse(text: Str) -> Cup fails DrawingError | CupError {
   Cup.new(rim, drawing.rows_with(text, 'o'))
 }
 
-// Makes a round cup. If the rim is wide enough to reach the middle, the cup is all rim. A rim
-// that's one cell wide has cells that only touch at a corner, and a diagonal crack can pass between
-// them unnoticed, so make it two cells wide if that matters.
+// Makes a round cup. If the rim is wide enough to reach the middle, the cup is all rim. A cell that
+// touches the outside is always rim, even if only by a corner, so no diagonal crack can get in.
 pub fn Cup.round(diameter: Span, rim_width: Span) -> Cup {
   claim result.rim.size == diameter
   claim every row in 0..diameter {
@@ -79,18 +81,33 @@ pub fn Cup.round(diameter: Span, rim_width: Span) -> Cup {
       is_set(result.mask[row], column) == is_in_circle(diameter, 0, column, row)
         and is_set(result.rim[row], column)
           == (is_in_circle(diameter, 0, column, row)
-            and not is_in_circle(diameter, rim_width, column, row))
+            and not is_inside_rim(diameter, rim_width, column, row))
     }
   }
 
   claim never panics
 
-  inside = disc(diameter, margin: rim_width)
   whole = disc(diameter, margin: 0)
+  inside = inside_of(whole, diameter, rim_width)
   rim = List.filled_by(diameter, row => cells.without(whole[row], inside[row]))
   proof margins_nest(diameter, rim_width)
   proof top_is_rim(diameter, rim_width)
   Cup.new(rim, inside) catch _ { never }
+}
+
+// Whether a cell of a round cup is far enough from the edge, and has the cup all around it.
+pub spec fn is_inside_rim(diameter: Int, rim_width: Int, column: Int, row: Int) -> Bool {
+  is_in_circle(diameter, rim_width, column, row)
+    and has_three_across(diameter, column, row - 1)
+    and has_three_across(diameter, column, row)
+    and has_three_across(diameter, column, row + 1)
+}
+
+// Whether a round cup has a cell, and those to its left and right.
+pub spec fn has_three_across(diameter: Int, column: Int, row: Int) -> Bool {
+  is_in_circle(diameter, 0, column - 1, row)
+    and is_in_circle(diameter, 0, column, row)
+    and is_in_circle(diameter, 0, column + 1, row)
 }
 
 // Whether a cell's center is at least `margin` inside the circle that fills a square. No cell is,
@@ -109,6 +126,12 @@ proof fn margins_nest(side: Span, margin: Span) {
     every column in 0..cells.row_width {
       if is_in_circle(side, margin, column, row) { is_in_circle(side, 0, column, row) }
     }
+  }
+}
+
+proof fn circle_fits_its_square(side: Span) {
+  claim every row: Int, column: Int {
+    if is_in_circle(side, 0, column, row) { 0 <= row < side and 0 <= column < side }
   }
 }
 
@@ -153,6 +176,40 @@ fn disc(side: Span, margin: Size) -> List<U128> {
     (across, down) = (2 * column + 1 - side, 2 * row + 1 - side)
     radius > 0 and across * across + down * down <= radius * radius
   }))
+}
+
+// The cells that are inside the rim, of a round cup whose cells are `whole`.
+fn inside_of(whole: [U128], diameter: Span, rim_width: Span) -> List<U128> {
+  proved require whole.size == diameter
+  proved require every row in 0..diameter {
+    every column in 0..cells.row_width {
+      is_set(whole[row], column) == is_in_circle(diameter, 0, column, row)
+    }
+  }
+
+  claim result.size == diameter
+  claim every row in 0..diameter {
+    every column in 0..cells.row_width {
+      is_set(result[row], column) == is_inside_rim(diameter, rim_width, column, row)
+    }
+  }
+
+  middle = disc(diameter, margin: rim_width)
+  proof circle_fits_its_square(diameter)
+  List.filled_by(diameter, row => {
+    (above, below) = (cells.row_at(whole, row - 1, 0), cells.row_at(whole, row, 1))
+    cells.both(middle[row], between_neighbors(cells.both(whole[row], cells.both(above, below))))
+  })
+}
+
+// The cells of a row that are set, along with those to their left and right.
+fn between_neighbors(row: U128) -> U128 {
+  claim every column in 0..cells.row_width {
+    is_set(result, column)
+      == (is_set(row, column - 1) and is_set(row, column) and is_set(row, column + 1))
+  }
+
+  cells.both(row, cells.both(cells.window(row, -1), cells.window(row, 1)))
 }
 
 // The score of a point where every cell under the mask is flat.

@@ -23,26 +23,55 @@ test "a cup needs a rim, and an inside of the same height" {
 test "round cups" {
   expect Cup.round(1, 1) == Cup.parse("#")
   expect Cup.round(4, 2) == Cup.parse(".##.\n####\n####\n.##.")
+  expect Cup.round(4, 1) == Cup.round(4, 2)
+  expect Cup.round(5, 1) == Cup.parse(".###.\n##o##\n#ooo#\n##o##\n.###.")
+  expect Cup.round(7, 1).best_score() == 37
   expect Cup.round(7, 1) == Cup.parse("""
     ..###..
-    .#ooo#.
+    .##o##.
+    ##ooo##
     #ooooo#
-    #ooooo#
-    #ooooo#
-    .#ooo#.
+    ##ooo##
+    .##o##.
     ..###..
     """)
 }
 
-test "a round cup of any size has no gap in its rim" {
+test "a thin round rim that has no corner to fill gains no cells" {
+  expect Cup.round(2, 1) == Cup.parse("##\n##")
+  expect Cup.round(3, 1) == Cup.parse("###\n#o#\n###")
+  expect Cup.round(6, 1) == Cup.parse(".####.\n##oo##\n#oooo#\n#oooo#\n##oo##\n.####.")
+  expect Cup.round(9, 1) == Cup.parse("""
+    ..#####..
+    .##ooo##.
+    ##ooooo##
+    #ooooooo#
+    #ooooooo#
+    #ooooooo#
+    ##ooooo##
+    .##ooo##.
+    ..#####..
+    """)
+}
+
+test "the cells of large round cups, and how many of them are rim" {
+  (diameter, rim_width, in_all, in_rim) =
+    each((24, 1, 448, 92), (24, 2, 448, 132), (128, 1, 12_892, 508))
+  cup = Cup.round(diameter, rim_width)
+  expect cup.best_score() == in_all
+  expect cup.rim.sum(row => row.count_ones()) == in_rim
+}
+
+test "a round cup of any size has no gap in its rim, at a side or at a corner" {
   cup = Cup.round(each(1..=128), each(1, 2, 128))
   expect cup.rim[0] != u128.zero
   for row in 0..cup.rim.size {
     inside = cup.mask[row].bit_xor(cup.rim[row])
-    above = cup.mask.get(row - 1) else u128.zero
-    below = cup.mask.get(row + 1) else u128.zero
-    for neighbors in [above, below, cup.mask[row].shl(1), cup.mask[row].shr(1)] {
-      expect inside.bit_and(neighbors) == inside
+    for near_row in row - 1..=row + 1 {
+      near = cup.mask.get(near_row) else u128.zero
+      for neighbors in [near.shl(1), near, near.shr(1)] {
+        expect inside.bit_and(neighbors) == inside
+      }
     }
   }
 }

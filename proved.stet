@@ -15,41 +15,31 @@ pub fn no_cell_is_misplaced(answers: [Bool; row_width]) -> U128 {
   suction.row_where(column => answers[column])
 }
 
-// Air can't get straight into a round cup: each cell inside it has the cup on all four sides.
+// Air can't get into a round cup: each cell inside it has the cup at every side and every corner.
 pub proof fn a_round_rim_has_no_gap(diameter: Span, rim_width: Span, row: Size, column: Column) {
   spec cup = Cup.round(diameter, rim_width)
 
   require row < diameter
 
   claim if is_set(cup.mask[row], column) and not is_set(cup.rim[row], column) {
-    0 < row < diameter - 1
-      and is_set(cup.mask[row - 1], column)
-      and is_set(cup.mask[row + 1], column)
-      and is_set(cup.mask[row], column - 1)
-      and is_set(cup.mask[row], column + 1)
+    0 < row < diameter - 1 and every near_row in row - 1..=row + 1 {
+      is_set(cup.mask[near_row], column - 1)
+        and is_set(cup.mask[near_row], column)
+        and is_set(cup.mask[near_row], column + 1)
+    }
   }
 
   cups.neighbors_are_in_the_circle(diameter, rim_width, column, row)
 }
 
-// Nor can it get in by a diagonal crack, if the rim is at least two cells wide.
-pub proof fn a_wide_rim_has_no_gap_at_a_corner(
-  diameter: Span,
-  rim_width: Span,
-  row: Size,
-  column: Column,
-) {
+// A rim that's at least two cells wide has no corners to fill, so it's no thicker than was asked.
+pub proof fn a_wide_rim_is_just_a_ring(diameter: Span, rim_width: Span, row: Size, column: Column) {
   spec cup = Cup.round(diameter, rim_width)
 
   require row < diameter, rim_width >= 2
 
-  claim if is_set(cup.mask[row], column) and not is_set(cup.rim[row], column) {
-    0 < row < diameter - 1
-      and is_set(cup.mask[row - 1], column - 1)
-      and is_set(cup.mask[row - 1], column + 1)
-      and is_set(cup.mask[row + 1], column - 1)
-      and is_set(cup.mask[row + 1], column + 1)
-  }
+  claim is_set(cup.rim[row], column)
+    == (is_set(cup.mask[row], column) and not cups.is_in_circle(diameter, rim_width, column, row))
 
   cups.neighbors_are_in_the_circle(diameter, rim_width, column, row)
   cups.corners_are_in_the_circle(diameter, rim_width, column, row)

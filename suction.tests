@@ -35,11 +35,34 @@ test "one broken cell under the rim breaks the seal, and one inside it costs a p
   expect seal_holds(frame, Cup.parse(ring), 0, 0) == (expected is not none)
 }
 
-// NOTES.md asks the owner whether the thin rim should.
-test "a thin round rim seals across a diagonal crack, and one that's two cells wide doesn't" {
+test "no round rim seals across a diagonal crack, but a drawn one with open corners does" {
   frame = List.filled_by(7, y => row_where(x => x < 7 and x != y + 1))
-  expect scan(frame, Cup.round(7, rim_width: 1)) == [Grasp { x: 0, y: 0, score: 33 }]
+  expect scan(frame, Cup.round(7, rim_width: 1)) == []
+  expect score_at(frame, Cup.round(7, rim_width: 1), 0, 0) is none
   expect scan(frame, Cup.round(7, rim_width: 2)) == []
+
+  thin_ring = Cup.parse("""
+    ..###..
+    .#ooo#.
+    #ooooo#
+    #ooooo#
+    #ooooo#
+    .#ooo#.
+    ..###..
+    """)
+
+  expect scan(frame, thin_ring) == [Grasp { x: 0, y: 0, score: 33 }]
+}
+
+test "a large, thin round cup isn't offered across the seam between two cartons" {
+  frame = List.filled_by(30, y => row_where(x => x < 30 and x != y))
+  expect scan(frame, Cup.round(24, rim_width: 1)) == []
+}
+
+test "a broken cell costs a thin round cup a point inside its rim, and the seal at its corner" {
+  frame = List.filled_by(7, y => row_where(x => x < 10 and (x, y) != (3, 1)))
+  expect scan(frame, Cup.round(7, rim_width: 1))
+    == [Grasp { x: 3, y: 0, score: 37 }, Grasp { x: 0, y: 0, score: 36 }]
 }
 
 test "a rim can touch each edge of a flat frame, but can't cross it" {
