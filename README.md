@@ -77,6 +77,7 @@ states what must never happen to a planner.
 - `scan` gives exactly the offsets, scores and order of testing each offset in turn (plain.stet).
 - It offers every point where a seal holds, once each, and no others. So no rim cell is ever over an
   edge, or on a cell that isn't flat.
+- It never offers a round cup where a crack runs in under the cup from outside, straight or slanted.
 - Its points are in the order above, so the first is the best. Their scores are `score_at`'s.
 - `seal_holds` is true exactly when every rim cell is on a flat cell inside the frame, so nothing
   wraps.

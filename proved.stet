@@ -58,6 +58,32 @@ pub proof fn no_grasp_leaks(frame: [U128], cup: Cup, row: Size, column: Size) {
   prove is_set(cup.rim[row], column)
 }
 
+// Nor is it sent where a crack runs in under a round cup. If two cells that aren't flat touch, by a
+// side or by a corner, the cup is never over just one of them.
+pub proof fn no_crack_runs_under_a_round_cup(
+  frame: [U128],
+  diameter: Span,
+  rim_width: Span,
+  grasp: Grasp,
+  row: Size,
+  column: Column,
+  across: Int,
+  down: Int,
+) {
+  spec cup = Cup.round(diameter, rim_width)
+  spec x = grasp.x + column
+  spec y = grasp.y + row
+
+  require row < diameter, -1 <= across <= 1, -1 <= down <= 1
+  require not is_flat(frame, x, y), not is_flat(frame, x + across, y + down)
+
+  claim if scan(frame, cup).has(grasp) and is_set(cup.mask[row], column) {
+    0 <= row + down < diameter and is_set(cup.mask[row + down], column + across)
+  }
+
+  a_round_rim_has_no_gap(diameter, rim_width, row, column)
+}
+
 pub proof fn no_point_is_offered_twice(frame: [U128], cup: Cup) {
   spec grasps = scan(frame, cup)
 

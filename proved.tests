@@ -21,3 +21,15 @@ test "no grasp leaks or is offered twice, and no point scores more than the firs
     }
   }
 }
+
+test "no round cup is offered over a seam that slants either way" {
+  (diameter, slope) = (each(1..=128), each(1, -1))
+  cup = Cup.round(diameter, rim_width: 1)
+  frame =
+    List.filled_by(diameter, y => suction.row_where(x => x != 64 + slope * (y - diameter / 2)))
+
+  // The seam runs right across the frame, so a cup that misses any points is lying over it.
+  grasps = scan(frame, cup)
+  for grasp in grasps { expect grasp.score == cup.best_score() }
+  if diameter <= 40 { expect not grasps.is_empty() }
+}
