@@ -69,6 +69,10 @@ times some unusual frames and cups.
 A cup whose rim doesn't enclose its inside gains less, since each point with a broken cell under it
 is then scored by itself.
 
+test/scan_speed.stet fails unless `scan` is at least three times as fast as `score_at` on each
+offset, with the planner's frames and cups. That notices a scan that stops skipping, but not a small
+slowdown.
+
 ## What's proved
 These hold for every frame and every cup. rules.stet states the terms cell by cell, and proved.stet
 states what must never happen to a planner.

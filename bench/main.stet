@@ -1,9 +1,10 @@
 // Times a scan beside testing each offset in turn, and fails if their answers ever differ.
 
 import random
-import suction { Cup, Grasp, row_width }
+import suction { Cup }
 import u128 { U128 }
 import extra/timing
+import ./baseline { one_at_a_time }
 import ./scenes
 
 const frame_height = 128
@@ -44,19 +45,6 @@ fn compare(scene: Str, cup: Cup, make_frame: fn(edit random.Rng) -> List<U128>) 
   grasps = frames.sum(frame => suction.scan(frame, cup).size) / frames.size
   Console.print("{scene}, with {grasps} grasps in a frame")
   Console.print(report.comparison_text("one at a time"))
-}
-
-// These cups have rim in their first row and column, so they only seal at offsets in the frame.
-fn one_at_a_time(frame: [U128], cup: Cup) -> List<Grasp> {
-  var grasps = List<Grasp>()
-  for y in 0..frame.size {
-    for x in 0..row_width {
-      if suction.score_at(frame, cup, x, y) is some(score) { grasps.push(Grasp { x, y, score }) }
-    }
-  }
-
-  grasps.sort_by_int(grasp => -grasp.score)
-  grasps
 }
 
 // Three flat boxes, with the odd broken cell.

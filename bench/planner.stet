@@ -1,13 +1,13 @@
 // A planner's load: scans a stream of frames with three cups, and reads all of the ranked grasps.
 // It prints a digest of them, so two builds can be compared. Its argument is the number of frames.
 
-import suction { Cup }
+import suction
 import ./scenes
 
 fn main() {
   frame_count = Env.args().first()?.to_int() else 20_000
   frames = scenes.stream(500)
-  cups = [Cup.round(8, 1), Cup.round(16, 2), Cup.round(32, 3)]
+  cups = scenes.cups()
 
   // The digest adds up the running sums, so it depends on the grasps' order.
   var grasp_count = 0, sum = 0, digest = 0

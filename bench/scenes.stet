@@ -1,8 +1,10 @@
-// Makes the frames that a planner's camera sees.
+// Makes the frames that a planner's camera sees, and the cups that it tries on them.
 
 import random { Rng }
-import suction { row_width }
+import suction { Cup, row_width }
 import u128 { U128 }
+
+pub fn cups() -> List<Cup> { [Cup.round(8, 1), Cup.round(16, 2), Cup.round(32, 3)] }
 
 // Seven frames in ten show a tote of parcels, two show crumpled bags and one shows a large carton.
 pub fn stream(count: Size) -> List<List<U128>> {
