@@ -113,7 +113,8 @@ caller proves it. No other rule rests on a check at run time.
   leaves out arm64's and the one for processors without AVX2.
 - A program under `must not panic` can't call `scan` or `Cup.round`, since some of their guards are
   only ruled out by this package's claims. It can put `claim never panics` on its own function
-  instead, as test/planner_claims.sh does.
+  instead, as slow/planner_claims.sh does. That script takes over a minute, so `stet test` leaves
+  it out. Run it from this folder after changing a claim.
 - `row_where` with a function that changes something as it goes is only tested.
 - The wording of the errors' messages is only tested.
 
