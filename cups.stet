@@ -90,7 +90,6 @@ pub fn Cup.round(diameter: Span, rim_width: Span) -> Cup {
   whole = disc(diameter, margin: 0)
   inside = inside_of(whole, diameter, rim_width)
   rim = List.filled_by(diameter, row => cells.without(whole[row], inside[row]))
-  proof margins_nest(diameter, rim_width)
   proof top_is_rim(diameter, rim_width)
   Cup.new(rim, inside) catch _ { never }
 }
@@ -120,14 +119,6 @@ pub spec fn is_in_circle(side: Int, margin: Int, column: Int, row: Int) -> Bool 
 }
 
 pub spec fn square(n: Int) -> Int { n * n }
-
-proof fn margins_nest(side: Span, margin: Span) {
-  claim every row in 0..side {
-    every column in 0..cells.row_width {
-      if is_in_circle(side, margin, column, row) { is_in_circle(side, 0, column, row) }
-    }
-  }
-}
 
 proof fn circle_fits_its_square(side: Span) {
   claim every row: Int, column: Int {

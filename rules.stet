@@ -66,7 +66,7 @@ pub proof fn only_one_answer(frame: [U128], cup: Cup, a: [Grasp], b: [Grasp]) {
 
   // Each has only seals, and has them all, so it has the other's grasps.
   prove every grasp in a { b.has(grasp) }
-  prove every grasp in b { a.has(grasp) }
+  prove every grasp in b { a.has(grasp) }  // The same goes the other way.
 
   // No two grasps tie, so their order is the same too.
   same_members_sorted(
