@@ -12,6 +12,9 @@ None.
 6. A better point is never ranked below a worse one.
 7. At every size and rim width, no cell inside a round cup's rim touches a cell outside the cup, by a
    side or by a corner.
+8. An arm that lands within the tolerance of a pick, in any direction, gets a seal.
+9. No pick is closer than the spacing to another pick or to a failed spot.
+10. The picks are exactly those that testing each offset in turn would give.
 
 ## Other rules
 - A cup keeps any blank rows and columns that it was given, so a grasp's `x` or `y` can be negative.
@@ -24,3 +27,5 @@ None.
 - A round cup has the cells whose centers are within its circle. A cell is inside the rim if its
   center is at least `rim_width` from the edge and all eight of its neighbors are cells of the cup.
   Every other cell is rim, and so is the whole cup if the rim reaches the middle.
+- A count, tolerance or spacing that's out of range is refused even if there would be no picks. If
+  several are, the error names the first of them, in that order.
