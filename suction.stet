@@ -12,7 +12,9 @@ import ./cells { is_set }
 import ./cups
 import ./drawing
 import ./fast
+import ./picks { Settings }
 import ./plain
+import ./plain_picks
 import ./ranking { is_ranked }
 import ./rules { all_seal, flat_count, has_every_seal, lies_flat }
 
@@ -25,6 +27,9 @@ pub type Cup = cups.Cup
 pub type CupError = cups.CupError
 pub type DrawingError = drawing.DrawingError
 pub type Grasp = ranking.Grasp
+pub type Pick = picks.Pick
+pub type PickError = picks.PickError
+pub type Point = picks.Point
 
 // Builds one row of a frame by asking whether each of its cells is flat.
 pub fn row_where(is_flat: fn(Column) -> Bool) -> U128 {
@@ -73,4 +78,22 @@ pub fn scan(frame: [U128], cup: Cup) -> List<Grasp> {
   claim terminates
 
   fast.scan(frame, cup)
+}
+
+// Returns up to `count` seals that still hold if the arm lands `tolerance` cells off. Each is at
+// least `spacing` from the others, and from the offsets where a lift with this cup has `failed`.
+// The distance between two offsets is the larger of their differences in columns and in rows.
+//
+// The highest score comes first, then the widest margin, and then the seal that's nearest to the
+// middle of its parcel. Any ties are in the scan's order. If too few seals qualify, the list is
+// short or empty. It only fails if the count or the tolerance is below 0, or the spacing below 1.
+pub fn choose_picks(
+  frame: [U128],
+  cup: Cup,
+  count: Int,
+  tolerance: Int,
+  spacing: Int,
+  failed: [Point] = [],
+) -> List<Pick> fails PickError {
+  plain_picks.choose(frame, cup, Settings.new(count, tolerance, spacing), failed)
 }

@@ -1,0 +1,105 @@
+// Chooses picks as a planner would, on frames whose answers were worked out by hand.
+import suction { Cup, Grasp, Pick, PickError, Point, choose_picks }
+import u128 { U128 }
+
+fn frame_where(height: Size, is_flat: fn(Int, Int) -> Bool) -> List<U128> {
+  List.filled_by(height, y => suction.row_where(x => is_flat(x, y)))
+}
+
+fn pick(x: Int, y: Int, score: Int, margin: Int) -> Pick { Pick { x, y, score, margin } }
+
+fn large_cup() -> Cup { Cup.round(diameter: 16, rim_width: 2) }
+fn carton() -> List<U128> { frame_where(96, (x, y) => 30 <= x <= 89 and 20 <= y <= 69) }
+
+fn carton_picks(count: Int, tolerance: Int, failed: [Point] = []) -> List<Pick> {
+  choose_picks(carton(), large_cup(), count, tolerance, spacing: 16, failed: failed)
+}
+
+test "a carton's middle comes first, and the tolerance is never relaxed to fill the list" {
+  set_time_limit(120s)
+  along_the_middle = [pick(52, 37, 208, 17), pick(36, 37, 208, 6), pick(68, 37, 208, 6)]
+  expect carton_picks(5, tolerance: 2) == along_the_middle
+  expect carton_picks(5, tolerance: 1)
+    == along_the_middle.list() + [pick(52, 21, 208, 1), pick(52, 53, 208, 1)]
+  expect carton_picks(5, tolerance: 17) == [pick(52, 37, 208, 17)]
+  expect carton_picks(5, tolerance: 18) == []
+  expect suction.scan(carton(), large_cup())[0] == Grasp { x: 30, y: 20, score: 208 }
+}
+
+test "picks keep their distance from a failed spot, which changes no margin" {
+  set_time_limit(120s)
+  expect carton_picks(2, 2, [Point { x: 52, y: 37 }])
+    == [pick(36, 37, 208, 6), pick(68, 37, 208, 6)]
+  expect carton_picks(1, 2, [Point { x: 37, y: 37 }]) == [pick(53, 37, 208, 17)]
+  expect carton_picks(1, 2, [Point { x: 36, y: 37 }]) == [pick(52, 37, 208, 17)]
+  expect carton_picks(1, 2, [Point { x: Int.max_value(), y: Int.min_value() }])
+    == [pick(52, 37, 208, 17)]
+}
+
+test "a long carton is picked by its middle first" {
+  frame = frame_where(30, (x, _) => x <= 99)
+  expect choose_picks(frame, large_cup(), count: 3, tolerance: 2, spacing: 30)
+    == [pick(42, 7, 208, 7), pick(12, 7, 208, 7), pick(72, 7, 208, 7)]
+}
+
+test "a leak that's off to a corner limits the margin, but not the play" {
+  frame = frame_where(7, (x, y) => x <= 6 and (x, y) != (1, 1))
+  expect choose_picks(frame, Cup.parse("#"), count: 9, tolerance: 2, spacing: 1)
+    == [pick(4, 3, 1, 2), pick(3, 4, 1, 2), pick(4, 2, 1, 2), pick(2, 4, 1, 2), pick(4, 4, 1, 2)]
+  expect choose_picks(frame, Cup.parse("#"), count: 9, tolerance: 1, spacing: 1)[5]
+    == pick(3, 3, 1, 1)
+}
+
+test "a higher score beats a wider margin" {
+  cup = Cup.round(diameter: 8, rim_width: 1)
+  whole = frame_where(10, (x, y) => x <= 9 or 20 <= x <= 27 and y <= 7)
+  expect choose_picks(whole, cup, count: 5, tolerance: 0, spacing: 8)
+    == [pick(1, 1, 52, 1), pick(20, 0, 52, 0)]
+
+  dented = frame_where(10, (x, y) => x <= 9 and (x, y) != (4, 4) or 20 <= x <= 27 and y <= 7)
+  expect choose_picks(dented, cup, count: 5, tolerance: 0, spacing: 8)
+    == [pick(20, 0, 52, 0), pick(1, 1, 51, 1)]
+  expect choose_picks(dented, cup, count: 5, tolerance: 1, spacing: 8) == [pick(1, 1, 51, 1)]
+}
+
+test "a margin stops at the frame's edges, and doesn't wrap" {
+  frame = frame_where(5, (x, _) => x <= 4 or x >= 123)
+  expect choose_picks(frame, Cup.parse("###\n#o#\n###"), count: 9, tolerance: 1, spacing: 1)
+    == [pick(1, 1, 9, 1), pick(124, 1, 9, 1)]
+}
+
+test "a cup with blank rows and columns is picked at negative offsets" {
+  frame = frame_where(3, (x, _) => x <= 2)
+  expect choose_picks(frame, Cup.parse("...\n...\n..#"), count: 3, tolerance: 0, spacing: 1)
+    == [pick(-1, -1, 1, 1), pick(-1, -2, 1, 0), pick(-2, -1, 1, 0)]
+}
+
+test "a count of 0 gives no picks, and nor does a frame with no rows" {
+  expect carton_picks(0, tolerance: 0) == []
+  expect choose_picks([], large_cup(), count: 5, tolerance: 0, spacing: 1) == []
+}
+
+test "a number that's below its range is refused, even if there would be no picks" {
+  (frame, cup) = (each(carton(), []), large_cup())
+  below = each(-1, Int.min_value())
+  expect choose_picks(frame, cup, below, tolerance: 0, spacing: 1) fails :negative_count
+  expect choose_picks(frame, cup, each(0, 5), below, spacing: 1) fails :negative_tolerance
+  expect choose_picks(frame, cup, 0, tolerance: 0, spacing: below + 1) fails :spacing_below_one
+  expect choose_picks(frame, cup, below, below, below) fails :negative_count
+  expect choose_picks(frame, cup, 5, below, below) fails :negative_tolerance
+}
+
+expect "{PickError.negative_count}" == "the count of picks has to be 0 or more"
+expect "{PickError.negative_tolerance}" == "the tolerance has to be 0 or more"
+expect "{PickError.spacing_below_one}" == "the spacing has to be 1 or more"
+
+test "the largest numbers are allowed, and distances are exact however far out a spot is" {
+  (frame, cup, most) = (suction.parse_frame("###"), Cup.parse("#"), Int.max_value())
+  expect choose_picks(frame, cup, most, tolerance: most, spacing: 1) == []
+  expect choose_picks(frame, cup, most, tolerance: 0, spacing: most) == [pick(1, 0, 1, 0)]
+  expect choose_picks(frame, cup, most, 0, most, [Point { x: most, y: 0 }]) == [pick(0, 0, 1, 0)]
+  expect choose_picks(frame, cup, most, 0, most, [Point { x: 2 - most, y: 0 }])
+    == [pick(2, 0, 1, 0)]
+  expect choose_picks(frame, cup, most, 0, most, [Point { x: 0, y: -most }]) == [pick(1, 0, 1, 0)]
+  expect choose_picks(frame, cup, most, 0, most, [Point { x: 0, y: 1 - most }]) == []
+}
