@@ -1,6 +1,6 @@
-// Compares the package with a model that is written from SPEC.md's words, on grids of Bools.
+// Compares the package with a model that is written from its owner's words, on grids of Bools.
 import sim
-import suction { Cup, Grasp }
+import suction { Cup, Grasp, Pick, Point }
 import u128 { U128 }
 
 type Grid = List<List<Bool>>
@@ -36,6 +36,48 @@ fn model_scan(frame: Grid, rim: Grid, inside: Grid) -> List<Grasp> {
   grasps.sorted_by(grasp => (-grasp.score, grasp.y, grasp.x))
 }
 
+// How many steps the cup can take from a seal, if each step is this many cells across and down.
+fn model_steps(seals: Set<(Int, Int)>, seal: Grasp, across: Int, down: Int) -> Int {
+  var steps = 1
+  loop {
+    for x in seal.x - steps * across..=seal.x + steps * across {
+      for y in seal.y - steps * down..=seal.y + steps * down {
+        if not seals.has((x, y)) { return steps - 1 }
+      }
+    }
+
+    steps += 1
+  }
+}
+
+fn model_picks(
+  grasps: [Grasp],
+  count: Int,
+  tolerance: Int,
+  spacing: Int,
+  failed: [Point],
+) -> List<Pick> {
+  seals = Set.of(grasps.map(seal => (seal.x, seal.y)))
+  ordered = grasps
+    .map(seal => {
+      margin = model_steps(seals, seal, 1, 1)
+      play = model_steps(seals, seal, 1, 0) + model_steps(seals, seal, 0, 1)
+      (Pick { x: seal.x, y: seal.y, score: seal.score, margin }, play)
+    })
+    .filter(((pick, _)) => pick.margin >= tolerance)
+    .sorted_by(((pick, play)) => (-pick.score, -pick.margin, -play, pick.y, pick.x))
+
+  var picks = List<Pick>(), taken = copy failed
+  for (pick, _) in ordered {
+    if taken.all(spot => max((spot.x - pick.x).abs(), (spot.y - pick.y).abs()) >= spacing) {
+      picks.push(pick)
+      taken.push(Point { x: pick.x, y: pick.y })
+    }
+  }
+
+  picks.first_items(count)
+}
+
 fn rows_of(grid: Grid) -> List<U128> { grid.map(row => suction.row_where(column => row[column])) }
 
 // Paints a stretch of a row. Random bits would almost never seal, or make a long stretch of rim.
@@ -44,8 +86,8 @@ fn paint(edit grid: Grid, start: Int, length: Int, value: Bool) {
   for column in start..min(start + length, 128) { row[column] = value }
 }
 
-fn any_frame() -> Grid {
-  var frame = List.filled(1 + Sim.below(7), List.filled(128, true))
+fn any_frame(most_rows: Int) -> Grid {
+  var frame = List.filled(1 + Sim.below(most_rows), List.filled(128, true))
   for _ in 0..Sim.below(16) { paint(edit frame, Sim.below(128), 1 + Sim.below(3), false) }
   if Sim.below(4) == 0 { paint(edit frame, Sim.below(128), Sim.below(129), false) }
   frame
@@ -65,7 +107,7 @@ test "a scan gives the model's offsets, scores and order" (height: u8, width: u8
   left = Sim.below(129 - span)
   rim = any_shape(1 + Int(height) % 4, left, span)
   inside = any_shape(rim.size, left, span)
-  frame = any_frame()
+  frame = any_frame(most_rows: 7)
   cup = Cup.new(rows_of(rim), rows_of(inside))
   expect suction.scan(rows_of(frame), cup) == model_scan(frame, rim, inside)
 }
@@ -76,4 +118,21 @@ test "a straight rim of any length stops at a broken cell, on either side of the
   rim = [List.filled_by(128, column => column < length)]
   expect suction.scan(rows_of(frame), Cup.new(rows_of(rim), rows_of(rim)))
     == model_scan(frame, rim, rim)
+}
+
+test "the picks are the model's" (height: u8, width: u8) {
+  set_time_limit(120s)
+  span = 1 + Int(width) % 6
+  left = sim.one_of([0, 61, 128 - span])
+  rim = any_shape(1 + Int(height) % 3, left, span)
+  inside = any_shape(rim.size, left, span)
+  frame = any_frame(most_rows: 12)
+  (count, tolerance) = (sim.one_of([1, 5, 5000]), sim.one_of([0, 0, 1, 2, 3]))
+  spacing = sim.one_of([1, 2, 3, 9, 70])
+  failed =
+    List.filled_by(Sim.below(4), _ => Point { x: Sim.below(160) - 16 - left, y: Sim.below(24) - 6 })
+
+  cup = Cup.new(rows_of(rim), rows_of(inside))
+  expect suction.choose_picks(rows_of(frame), cup, count, tolerance, spacing, failed)
+    == model_picks(model_scan(frame, rim, inside), count, tolerance, spacing, failed)
 }
