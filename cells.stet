@@ -53,6 +53,16 @@ pub inline fn without(row: U128, other: U128) -> U128 {
   row.bit_and(other.bit_not())
 }
 
+// The cells of a row that are set, along with those to their left and right.
+pub inline fn between_neighbors(row: U128) -> U128 {
+  claim every column in 0..row_width {
+    is_set(result, column)
+      == (is_set(row, column - 1) and is_set(row, column) and is_set(row, column + 1))
+  }
+
+  both(row, both(window(row, -1), window(row, 1)))
+}
+
 // Whether every cell of `part` is set in `row`.
 pub inline fn has_all(row: U128, part: U128) -> Bool {
   claim result == every column in 0..row_width {
@@ -81,6 +91,9 @@ pub inline fn next(row: U128, start: Int) -> Int {
   min(start + first(window(row, start)), row_width)
 }
 
+// Returns a row without the leftmost cell that's set.
+pub inline fn without_first(row: U128) -> U128 { row.bit_and(row.wrapping_sub(U128 { low: 1 })) }
+
 pub spec fn is_stretch(row: U128, start: Int, length: Int) -> Bool {
   every column in start..start + length { is_set(row, column) }
 }
@@ -91,6 +104,11 @@ pub inline fn stretch_length(row: U128, start: Column) -> Int {
   claim is_stretch(row, start, result) and not is_set(row, start + result)
 
   next(without(u128.max_value, row), start) - start
+}
+
+// The same, from `end` back to the left.
+pub inline fn stretch_length_back(row: U128, end: Column) -> Int {
+  row.shl(row_width - 1 - end).bit_not().leading_zeros()
 }
 
 // Counts the cells that are set.

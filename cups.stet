@@ -189,18 +189,11 @@ fn inside_of(whole: [U128], diameter: Span, rim_width: Span) -> List<U128> {
   proof circle_fits_its_square(diameter)
   List.filled_by(diameter, row => {
     (above, below) = (cells.row_at(whole, row - 1, 0), cells.row_at(whole, row, 1))
-    cells.both(middle[row], between_neighbors(cells.both(whole[row], cells.both(above, below))))
+    cells.both(
+      middle[row],
+      cells.between_neighbors(cells.both(whole[row], cells.both(above, below))),
+    )
   })
-}
-
-// The cells of a row that are set, along with those to their left and right.
-fn between_neighbors(row: U128) -> U128 {
-  claim every column in 0..cells.row_width {
-    is_set(result, column)
-      == (is_set(row, column - 1) and is_set(row, column) and is_set(row, column + 1))
-  }
-
-  cells.both(row, cells.both(cells.window(row, -1), cells.window(row, 1)))
 }
 
 // The score of a point where every cell under the mask is flat.
