@@ -15,6 +15,12 @@ pub spec fn is_set(row: U128, column: Int) -> Bool {
   has_bit(row.low, column) or has_bit(row.high, column - 64)
 }
 
+pub inline fn has(row: U128, column: Column) -> Bool { row.shr(column).low & 1 == 1 }
+
+pub inline fn with_cell(row: U128, column: Column) -> U128 {
+  row.bit_or(U128 { low: 1 }.shl(column))
+}
+
 // Builds a row by asking about each of its columns.
 pub inline fn row_where(test: fn(Column) -> Bool) -> U128 {
   claim every column in 0..row_width { is_set(result, column) == test(column) }

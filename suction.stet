@@ -12,9 +12,9 @@ import ./cells { is_set }
 import ./cups
 import ./drawing
 import ./fast
+import ./fast_picks
 import ./picks { Settings }
 import ./plain
-import ./plain_picks
 import ./ranking { is_ranked }
 import ./rules { all_seal, flat_count, has_every_seal, lies_flat }
 
@@ -95,5 +95,5 @@ pub fn choose_picks(
   spacing: Int,
   failed: [Point] = [],
 ) -> List<Pick> fails PickError {
-  plain_picks.choose(frame, cup, Settings.new(count, tolerance, spacing), failed)
+  fast_picks.choose(frame, cup, Settings.new(count, tolerance, spacing), failed)
 }

@@ -103,3 +103,15 @@ test "the largest numbers are allowed, and distances are exact however far out a
   expect choose_picks(frame, cup, most, 0, most, [Point { x: 0, y: -most }]) == [pick(1, 0, 1, 0)]
   expect choose_picks(frame, cup, most, 0, most, [Point { x: 0, y: 1 - most }]) == []
 }
+
+test "a wholly flat frame is picked in its middle, and has a pick for each of the scan's points" {
+  set_time_limit(120s)
+  frame = List.filled(480, u128.max_value)
+  expect choose_picks(frame, large_cup(), count: 3, tolerance: 2, spacing: 16)
+    == [pick(56, 232, 208, 56), pick(56, 216, 208, 56), pick(56, 248, 208, 56)]
+
+  picks = choose_picks(frame, large_cup(), Int.max_value(), tolerance: 0, spacing: 1)
+  points = picks.map(each_pick => Grasp { x: each_pick.x, y: each_pick.y, score: each_pick.score })
+  expect picks.size == 52_545
+  expect points.sorted_by(point => (point.y, point.x)) == suction.scan(frame, large_cup())
+}
