@@ -1,19 +1,32 @@
 // Chooses picks by testing one offset at a time. The fast version has to give the same answer.
 
 import u128 { U128 }
+import ./cells { row_width }
 import ./cups { Cup }
 import ./picks { Candidate, Pick, Point, Settings, Way }
+import ./pick_rules { Request, can_slide, distance, is_measured, margin_at, most_steps, precedes }
 import ./plain
+import ./rules { lies_flat }
 
 pub fn choose(frame: [U128], cup: Cup, settings: Settings, failed: [Point]) -> List<Pick> {
-  var candidates = find_candidates(frame, cup, settings.tolerance)
-  candidates.sort_with(goes_first)
+  spec request = Request { frame, cup, settings, failed }
 
+  claim request.is_answered_by(result)
+
+  candidates = ordered_candidates(frame, cup, settings.tolerance)
   var kept = List<Pick>()
-  for seal in candidates {
+  for at, seal in candidates {
+    invariant request.begins_with(kept) and kept.size <= settings.count
+    invariant every done in 0..at {
+      not request.is_clear(candidates[done].x, candidates[done].y, kept)
+    }
+
     if kept.size == settings.count { break }
     if failed.all(spot => distance_to(seal, spot.x, spot.y) >= settings.spacing)
         and kept.all(pick => distance_to(seal, pick.x, pick.y) >= settings.spacing) {
+      prove request.is_open(seal.x, seal.y, kept)
+      prove request.is_next(seal.pick(), kept)
+      proof pick_rules.can_keep(request, kept, seal.pick())
       kept.push(seal.pick())
     }
   }
@@ -21,10 +34,34 @@ pub fn choose(frame: [U128], cup: Cup, settings: Settings, failed: [Point]) -> L
   kept
 }
 
-// The seals whose margin is at least the tolerance.
-fn find_candidates(frame: [U128], cup: Cup, tolerance: Int) -> List<Candidate> {
+// The seals whose margin is at least the tolerance, best first.
+fn ordered_candidates(frame: [U128], cup: Cup, tolerance: Int) -> List<Candidate> {
+  claim every seal in result { is_measured(frame, cup, seal) and seal.margin >= tolerance }
+  claim every x: Int, y: Int {
+    if lies_flat(frame, cup.rim, x, y) and margin_at(frame, cup, x, y) >= tolerance {
+      any seal in result { seal.x == x and seal.y == y }
+    }
+  }
+
+  claim every j in 0..result.size {
+    every i in 0..j {
+      not precedes(frame, cup, result[j].x, result[j].y, result[i].x, result[i].y)
+    }
+  }
+
+  seals = plain.find_seals(frame, cup)
   var candidates = List<Candidate>()
-  for seal in plain.find_seals(frame, cup) {
+  for at, seal in seals {
+    invariant every found in candidates {
+      is_measured(frame, cup, found) and found.margin >= tolerance
+    }
+
+    invariant every done in 0..at {
+      if margin_at(frame, cup, seals[done].x, seals[done].y) >= tolerance {
+        any found in candidates { found.x == seals[done].x and found.y == seals[done].y }
+      }
+    }
+
     (x, y) = (seal.x, seal.y)
     margin = slide(frame, cup, x, y, :all_directions)
     play = slide(frame, cup, x, y, :left_and_right) + slide(frame, cup, x, y, :up_and_down)
@@ -33,6 +70,7 @@ fn find_candidates(frame: [U128], cup: Cup, tolerance: Int) -> List<Candidate> {
     }
   }
 
+  candidates.sort_with(goes_first)
   candidates
 }
 
@@ -44,22 +82,43 @@ fn goes_first(a: Candidate, b: Candidate) -> Bool {
 }
 
 fn distance_to(seal: Candidate, x: Int, y: Int) -> i128 {
+  claim result == distance(seal.x, seal.y, x, y)
+
   (across, down) = (i128(seal.x) - x, i128(seal.y) - y)
   max(max(across, -across), max(down, -down))
 }
 
 // The most cells that the cup can slide from a seal, and still seal at every step.
 fn slide(frame: [U128], cup: Cup, x: Int, y: Int, way: Way) -> Int {
+  proved require lies_flat(frame, cup.rim, x, y)
+  claim result == most_steps(frame, cup, x, y, way) and 0 <= result < row_width + frame.size
+
   var steps = 0
-  while seals_within(frame, cup, x, y, way, steps + 1) { steps += 1 }
-  steps
+  loop {
+    invariant steps >= 0 and can_slide(frame, cup, x, y, way, steps)
+    decreases row_width + frame.size - steps
+
+    proof pick_rules.slides_end(frame, cup, x, y, way, steps)
+    proof pick_rules.is_the_most(frame, cup, x, y, way, steps)
+    proof pick_rules.is_the_most(frame, cup, x, y, way, steps + 1)
+    if not seals_within(frame, cup, x, y, way, steps + 1) { return steps }
+    steps += 1
+  }
 }
 
 fn seals_within(frame: [U128], cup: Cup, x: Int, y: Int, way: Way, steps: Int) -> Bool {
+  claim result == can_slide(frame, cup, x, y, way, steps)
+
   across = if way == :up_and_down { 0 } else { steps }
   down = if way == :left_and_right { 0 } else { steps }
   for near_y in y - down..y + down + 1 {
+    invariant every done_y in y - down..near_y, done_x in x - across..=x + across {
+      lies_flat(frame, cup.rim, done_x, done_y)
+    }
+
     for near_x in x - across..x + across + 1 {
+      invariant every done_x in x - across..near_x { lies_flat(frame, cup.rim, done_x, near_y) }
+
       if not plain.seal_holds(frame, cup, near_x, near_y) { return false }
     }
   }

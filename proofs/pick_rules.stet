@@ -1,0 +1,68 @@
+// What follows from the rules for picks.
+
+part of pick_rules
+
+// The cup can't slide far, since any one of its rim cells has to stay in the frame.
+pub proof fn slides_end(frame: [U128], cup: Cup, x: Int, y: Int, way: Way, steps: Int) {
+  require steps >= 0, can_slide(frame, cup, x, y, way, steps)
+  claim steps < row_width + frame.size
+  claim -row_width < x < row_width and -cup.rim.size < y < frame.size
+
+  row = cup.rim.find_where(rim => rim != u128.zero) else return
+  prove is_set(cup.rim[row], cells.first(cup.rim[row]))
+  prove lies_flat(frame, cup.rim, x, y)
+  prove lies_flat(frame, cup.rim, x + columns_in(way, steps), y + rows_in(way, steps))
+}
+
+proof fn can_slide_less(frame: [U128], cup: Cup, x: Int, y: Int, way: Way, less: Int, steps: Int) {
+  require 0 <= less <= steps, can_slide(frame, cup, x, y, way, steps)
+  claim can_slide(frame, cup, x, y, way, less)
+}
+
+// A seal can slide just as far as `most_steps` says.
+pub proof fn is_the_most(frame: [U128], cup: Cup, x: Int, y: Int, way: Way, steps: Int) {
+  spec most = most_steps(frame, cup, x, y, way)
+
+  require steps >= 0, lies_flat(frame, cup.rim, x, y)
+
+  claim most >= 0 and can_slide(frame, cup, x, y, way, steps) == (steps <= most)
+
+  prove can_slide(frame, cup, x, y, way, 0)
+  prove most >= 0 and can_slide(frame, cup, x, y, way, most)
+  slides_end(frame, cup, x, y, way, most)
+  prove not can_slide(frame, cup, x, y, way, most + 1)
+  if steps <= most {
+    can_slide_less(frame, cup, x, y, way, steps, most)
+  } else if can_slide(frame, cup, x, y, way, steps) {
+    can_slide_less(frame, cup, x, y, way, most + 1, steps)
+  }
+}
+
+pub proof fn can_keep(request: Request, kept: [Pick], pick: Pick) {
+  require request.begins_with(kept), request.is_next(pick, kept)
+  claim request.begins_with(kept + [pick])
+
+  prove every i in 0..=kept.size { (kept + [pick])[..i] == kept[..i] }
+}
+
+proof fn answers_begin_alike(request: Request, a: [Pick], b: [Pick], size: Int) {
+  require request.begins_with(a), request.begins_with(b), 0 <= size <= min(a.size, b.size)
+  claim a[..size] == b[..size]
+
+  if size > 0 {
+    last = size - 1
+    answers_begin_alike(request, a, b, last)
+    prove request.is_next(a[last], a[..last]) and request.is_next(b[last], a[..last])
+    prove a[last] == b[last]
+  }
+}
+
+// The rules leave no choice of picks, or of their order.
+pub proof fn only_one_answer(request: Request, a: [Pick], b: [Pick]) {
+  require request.is_answered_by(a), request.is_answered_by(b)
+  claim a == b
+
+  answers_begin_alike(request, a, b, min(a.size, b.size))
+  if a.size < b.size { prove request.is_next(b[a.size], a) }
+  if b.size < a.size { prove request.is_next(a[b.size], b) }
+}
