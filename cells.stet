@@ -15,9 +15,17 @@ pub spec fn is_set(row: U128, column: Int) -> Bool {
   has_bit(row.low, column) or has_bit(row.high, column - 64)
 }
 
-pub inline fn has(row: U128, column: Column) -> Bool { row.shr(column).low & 1 == 1 }
+pub inline fn has(row: U128, column: Column) -> Bool {
+  claim result == is_set(row, column)
+
+  row.shr(column).low & 1 == 1
+}
 
 pub inline fn with_cell(row: U128, column: Column) -> U128 {
+  claim every other in 0..row_width {
+    is_set(result, other) == (other == column or is_set(row, other))
+  }
+
   row.bit_or(U128 { low: 1 }.shl(column))
 }
 
@@ -98,7 +106,17 @@ pub inline fn next(row: U128, start: Int) -> Int {
 }
 
 // Returns a row without the leftmost cell that's set.
-pub inline fn without_first(row: U128) -> U128 { row.bit_and(row.wrapping_sub(U128 { low: 1 })) }
+pub inline fn without_first(row: U128) -> U128 {
+  claim every column in 0..row_width {
+    is_set(result, column) == (is_set(row, column) and column != first(row))
+  }
+
+  if row.low != 0 {
+    U128 { low: masks.clear_first_set_bit(row.low), high: row.high }
+  } else {
+    U128 { low: 0, high: masks.clear_first_set_bit(row.high) }
+  }
+}
 
 pub spec fn is_stretch(row: U128, start: Int, length: Int) -> Bool {
   every column in start..start + length { is_set(row, column) }
@@ -114,7 +132,24 @@ pub inline fn stretch_length(row: U128, start: Column) -> Int {
 
 // The same, from `end` back to the left.
 pub inline fn stretch_length_back(row: U128, end: Column) -> Int {
-  row.shl(row_width - 1 - end).bit_not().leading_zeros()
+  claim 0 <= result <= end + 1
+  claim is_stretch(row, end + 1 - result, result) and not is_set(row, end - result)
+
+  shifted = window(row, end + 1 - row_width)
+  length = count_at_end(shifted)
+  prove every column in end + 1 - length..=end { is_set(shifted, column + row_width - 1 - end) }
+  prove not is_set(shifted, row_width - 1 - length)
+  prove length == 0 or is_set(shifted, row_width - length)
+  length
+}
+
+// Returns how many cells are set at a row's right end, up to the last that isn't.
+inline fn count_at_end(row: U128) -> Int {
+  claim 0 <= result <= row_width
+  claim every column in row_width - result..row_width { is_set(row, column) }
+  claim not is_set(row, row_width - 1 - result)
+
+  row.bit_not().leading_zeros()
 }
 
 // Counts the cells that are set.

@@ -1,9 +1,14 @@
 // Measures how far each cell that's set, in some rows, is from those that aren't.
 
-import u128 { U128 }
-import ./cells { Column, row_width }
+part proofs/clearance
 
-// A number for each cell of some rows. It only means something where the cell is set.
+import u128 { U128 }
+import ./cells { Column, is_set, row_width }
+import ./pick_rules { columns_in, rows_in }
+import ./picks { Way }
+import ./rules { is_flat }
+
+// A number for each cell of some rows.
 type Counts = List<[Size; row_width]>
 
 // `below` has its rows from the bottom up.
@@ -13,8 +18,29 @@ pub type Clearance {
   above: Counts,
   below: Counts,
 } where margins.size == rows.size and above.size == rows.size and below.size == rows.size
+  claim has_margins(@rows, @margins, row_width)
+  claim has_counts(@rows, @above, @rows.size) and has_counts(@rows.reversed(), @below, @rows.size)
+
+// Whether every cell is set that's up to `steps` from column x of row y.
+pub spec fn is_set_within(rows: [U128], x: Int, y: Int, way: Way, steps: Int) -> Bool {
+  opaque
+
+  every near_y in y - rows_in(way, steps)..=y + rows_in(way, steps) {
+    every near_x in x - columns_in(way, steps)..=x + columns_in(way, steps) {
+      is_flat(rows, near_x, near_y)
+    }
+  }
+}
+
+pub spec fn is_clearance(rows: [U128], x: Int, y: Int, way: Way, steps: Int) -> Bool {
+  steps >= 0
+    and is_set_within(rows, x, y, way, steps)
+    and not is_set_within(rows, x, y, way, steps + 1)
+}
 
 pub fn Clearance.of(rows: [U128]) -> Clearance {
+  claim result.rows == rows
+
   Clearance {
     rows,
     margins: margins_of(rows),
@@ -23,33 +49,53 @@ pub fn Clearance.of(rows: [U128]) -> Clearance {
   }
 }
 
-// The most steps that can be taken from a cell in all directions, on cells that are set.
-pub inline fn Clearance.margin(self, x: Column, y: Size) -> Int {
+// The most steps that can be taken from a cell that's set, without meeting one that isn't.
+pub inline fn Clearance.steps(self, x: Column, y: Size, way: Way) -> Int {
   require y < @rows.size
+  claim if is_set(@rows[y], x) { is_clearance(@rows, x, y, way, result) }
 
-  @margins[y][x]
+  match way {
+    :all_directions => {
+      proof no_margin_is_a_row_wide(@rows, x, y)
+      @margins[y][x]
+    }
+    :left_and_right => steps_across(@rows, x, y)
+    :up_and_down => {
+      (above, below) = (@above[y][x], @below[@rows.size - 1 - y][x])
+      proof the_nearer_end_counts(@rows, x, y, above, below)
+      min(above, below)
+    }
+  }
 }
 
-// The most that can be taken both left and right, plus the most both up and down.
-pub inline fn Clearance.play(self, x: Column, y: Size) -> Int {
-  require y < @rows.size
+inline fn steps_across(rows: [U128], x: Column, y: Size) -> Int {
+  require y < rows.size
+  claim if is_set(rows[y], x) { is_clearance(rows, x, y, :left_and_right, result) }
 
-  across = min(cells.stretch_length_back(@rows[y], x), cells.stretch_length(@rows[y], x)) - 1
-  across + min(@above[y][x], @below[@rows.size - 1 - y][x])
+  (left, right) = (cells.stretch_length_back(rows[y], x), cells.stretch_length(rows[y], x))
+  prove not is_flat(rows, x - left, y) and not is_flat(rows, x + right, y)
+  min(left, right) - 1
 }
 
 // Peels off the cells at the edge, a layer at a time. A cell's margin is the number of its layer.
 fn margins_of(rows: [U128]) -> List<[u8; row_width]> {
-  claim result.size == rows.size
+  claim result.size == rows.size and has_margins(rows, result, row_width)
 
   var margins = List.filled(rows.size, [u8(0); row_width]), left = copy rows
-  for margin in 0..row_width / 2 {
-    if left.all(row => row == u128.zero) { break }
-    inner = peeled(left)
-    for y in 0..rows.size {
-      mark(edit margins[y], cells.without(left[y], inner[y]), u8(margin))
+  proof nothing_is_peeled_at_first(rows, margins)
+  for margin in 0..row_width {
+    invariant is_core(rows, left, margin) and has_margins(rows, margins, margin)
+
+    if left.all(row => row == u128.zero) {
+      proof no_margin_is_wider(rows, left, margins, margin)
+      break
     }
 
+    inner = peeled(left)
+    proof peeling_takes_a_step(rows, left, inner, margin)
+    spec before = margins
+    mark(edit margins, left, inner, u8(margin))
+    proof a_layer_has_one_margin(rows, left, inner, before, margins, margin)
     left = inner
   }
 
@@ -58,7 +104,7 @@ fn margins_of(rows: [U128]) -> List<[u8; row_width]> {
 
 // The cells that are set, and whose eight neighbors are too.
 fn peeled(rows: [U128]) -> List<U128> {
-  claim result.size == rows.size
+  claim is_peeled(rows, result)
 
   List.filled_by(rows.size, y => {
     (above, below) = (cells.row_at(rows, y - 1, 0), cells.row_at(rows, y, 1))
@@ -66,9 +112,34 @@ fn peeled(rows: [U128]) -> List<U128> {
   })
 }
 
-inline fn mark(edit margins: [u8; row_width], layer: U128, margin: u8) {
+// Gives a margin to the cells that are in `outer` and not in `inner`.
+fn mark(edit margins: List<[u8; row_width]>, outer: [U128], inner: [U128], margin: u8) {
+  require outer.size == margins.size, inner.size == margins.size
+  claim margins.size == old margins.size
+  claim is_marked(old margins, margins, outer, inner, margin, margins.size)
+
+  for y in 0..margins.size {
+    invariant is_marked(old margins, margins, outer, inner, margin, y)
+
+    mark_row(edit margins[y], cells.without(outer[y], inner[y]), margin)
+  }
+}
+
+inline fn mark_row(edit margins: [u8; row_width], layer: U128, margin: u8) {
+  claim every x in 0..row_width {
+    margins[x] == if is_set(layer, x) { margin } else { (old margins)[x] }
+  }
+
   var rest = layer
   while rest != u128.zero {
+    invariant every x in 0..row_width {
+      (is_set(layer, x) or not is_set(rest, x))
+        and margins[x]
+          == if is_set(layer, x) and not is_set(rest, x) { margin } else { (old margins)[x] }
+    }
+
+    decreases row_width - cells.first(rest)
+
     margins[cells.first(rest)] = margin
     rest = cells.without_first(rest)
   }
@@ -76,12 +147,25 @@ inline fn mark(edit margins: [u8; row_width], layer: U128, margin: u8) {
 
 // Counts the cells that are set straight above each cell, up to the first that isn't.
 fn count_above(rows: [U128]) -> Counts {
-  claim result.size == rows.size
+  claim result.size == rows.size and has_counts(rows, result, rows.size)
 
   var counts: Counts = List.filled(rows.size, [0; row_width])
   for y in 1..rows.size {
+    invariant has_counts(rows, counts, y)
+    invariant every later in y..rows.size, x in 0..row_width { counts[later][x] == 0 }
+
+    spec before = counts
     var rest = rows[y - 1]
     while rest != u128.zero {
+      invariant every other in 0..rows.size { other == y or counts[other] == before[other] }
+      invariant every x in 0..row_width {
+        (is_set(rows[y - 1], x) or not is_set(rest, x))
+          and counts[y][x]
+            == if is_set(rows[y - 1], x) and not is_set(rest, x) { before[y - 1][x] + 1 } else { 0 }
+      }
+
+      decreases row_width - cells.first(rest)
+
       x = cells.first(rest)
       counts[y][x] = counts[y - 1][x] + 1
       rest = cells.without_first(rest)

@@ -9,8 +9,9 @@ test "a rectangle's cells are measured from its nearest sides" {
   for y in 0..height {
     for x in 0..width {
       (across, down) = (min(x, width - 1 - x), min(y, height - 1 - y))
-      expect clearance.margin(left + x, top + y) == min(across, down)
-      expect clearance.play(left + x, top + y) == across + down
+      expect clearance.steps(left + x, top + y, :all_directions) == min(across, down)
+      expect clearance.steps(left + x, top + y, :left_and_right) == across
+      expect clearance.steps(left + x, top + y, :up_and_down) == down
     }
   }
 }
@@ -22,10 +23,9 @@ test "a hole limits the margin on every side, and the play only in its own row a
     for x in hole - 5..=hole + 5 {
       if (x, y) == (hole, 20) { continue }
       gap = max((x - hole).abs(), (y - 20).abs()) - 1
-      expect clearance.margin(x, y) == gap
-      expect clearance.play(x, y)
-        == (if y == 20 { gap } else { min(x, 127 - x) })
-          + (if x == hole { gap } else { min(y, 40 - y) })
+      expect clearance.steps(x, y, :all_directions) == gap
+      expect clearance.steps(x, y, :left_and_right) == if y == 20 { gap } else { min(x, 127 - x) }
+      expect clearance.steps(x, y, :up_and_down) == if x == hole { gap } else { min(y, 40 - y) }
     }
   }
 }

@@ -52,8 +52,9 @@ inline fn SealMap.candidate(self, column: Column, row: Size) -> Candidate {
     x: @left + column,
     y: @top + row,
     score: @scores[row][column],
-    margin: @clearance.margin(column, row),
-    play: @clearance.play(column, row),
+    margin: @clearance.steps(column, row, :all_directions),
+    play: @clearance.steps(column, row, :left_and_right)
+      + @clearance.steps(column, row, :up_and_down),
   }
 }
 
