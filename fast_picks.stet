@@ -15,7 +15,7 @@ pub fn choose(frame: [U128], cup: Cup, settings: Settings, failed: [Point]) -> L
   if seals.is_empty() { return [] }
 
   map = SealMap.new(frame, cup, seals)
-  var open = copy map.clearance.rows
+  var open = List.filled(frame.size, u128.max_value)
   for spot in failed {
     close_around(edit open, i128(spot.x) - map.left, i128(spot.y) - map.top, spacing)
   }

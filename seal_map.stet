@@ -1,11 +1,15 @@
 // Lays a scan's seals out as a frame's cells are, so that their neighbors are easy to find.
 
+part proofs/seal_map
+
 import u128 { U128 }
-import ./cells { Column, row_width }
-import ./clearance { Clearance }
+import ./cells { Column, is_set, row_width }
+import ./clearance { Clearance, is_clearance, is_set_within }
 import ./cups { Cup }
-import ./picks { Candidate }
+import ./pick_rules { can_slide, columns_in, is_measured, margin_at, most_steps, precedes, rows_in }
+import ./picks { Candidate, Way }
 import ./ranking { Grasp }
+import ./rules { all_seal, flat_count, has_every_seal, is_flat, lies_flat }
 
 // Each seal has the frame's cell that's under the cup's first rim cell, which is always inside the
 // frame. So the cell in column 0 of row 0 stands for the offset (`left`, `top`).
@@ -14,28 +18,56 @@ pub type SealMap {
   pub readonly top: Int,
   pub readonly clearance: Clearance,
   scores: List<[Int; row_width]>,
-} where scores.size == clearance.rows.size
+  pub readonly frame: ProofOnly<List<U128>>,
+  pub readonly cup: ProofOnly<Cup>,
+} where scores.size == clearance.rows.size and -row_width <= left <= 0 and -(1 << 56) <= top <= 0
+  claim has_the_seals(@clearance.rows, @left, @top, @frame, @cup)
+  claim has_their_scores(@clearance.rows, @scores, @left, @top, @frame, @cup)
 
 pub fn SealMap.new(frame: [U128], cup: Cup, seals: [Grasp]) -> SealMap {
+  proved require all_seal(frame, cup, seals) and has_every_seal(frame, cup, seals)
+  claim result.frame == frame and result.cup == cup and result.clearance.rows.size == frame.size
+
   rim_row = cup.rim.find_where(row => row != u128.zero) else never
   (left, top) = (-cells.first(cup.rim[rim_row]), -rim_row)
+  prove is_set(cup.rim[rim_row], -left)
+  prove every seal in seals { is_flat(frame, seal.x - left, seal.y - top) }
 
   var rows = List.filled(frame.size, u128.zero), scores = List.filled(frame.size, [0; row_width])
-  for seal in seals {
+  for at, seal in seals {
+    invariant has_their_scores(rows, scores, left, top, frame, cup)
+    invariant every done in 0..at { is_flat(rows, seals[done].x - left, seals[done].y - top) }
+
     (column, row) = (seal.x - left, seal.y - top)
     rows[row] = cells.with_cell(rows[row], column)
     scores[row][column] = seal.score
   }
 
-  SealMap { left, top, clearance: Clearance.of(rows), scores }
+  SealMap {
+    left,
+    top,
+    clearance: Clearance.of(rows),
+    scores,
+    frame: proof_only(frame),
+    cup: proof_only(cup),
+  }
 }
 
-// The best of some seals in one row, of those whose margin is at least the tolerance.
-pub fn SealMap.best_of(self, seals: U128, row: Size, tolerance: Int) -> Candidate? {
-  require row < @scores.size
+// The best seal among some cells of one row, of those whose margin is at least the tolerance.
+pub fn SealMap.best_of(self, among: U128, row: Size, tolerance: Int) -> Candidate? {
+  require row < @clearance.rows.size
+  claim @is_best(result, among, row, tolerance, row_width)
 
+  seals = cells.both(among, @clearance.rows[row])
   var best: Candidate? = none, rest = seals
   while rest != u128.zero {
+    invariant every column in 0..row_width {
+      is_set(rest, column) == (is_set(seals, column) and column >= cells.first(rest))
+    }
+
+    invariant @is_best(best, among, row, tolerance, cells.first(rest))
+    decreases row_width - cells.first(rest)
+
     seal = @candidate(cells.first(rest), row)
     rest = cells.without_first(rest)
     if seal.margin < tolerance or best is some(leader) and goes_first(leader, seal) { continue }
@@ -45,17 +77,53 @@ pub fn SealMap.best_of(self, seals: U128, row: Size, tolerance: Int) -> Candidat
   best
 }
 
+// Whether `best` is such a seal, and none to the left of column `end` comes before it.
+pub spec fn SealMap.is_best(
+  self,
+  best: Candidate?,
+  among: U128,
+  row: Int,
+  tolerance: Int,
+  end: Int,
+) -> Bool {
+  y = @top + row
+  if best is some(seal) {
+    if not is_measured(@frame, @cup, seal) or seal.margin < tolerance { return false }
+    if seal.y != y or not is_set(among, seal.x - @left) { return false }
+  }
+
+  every x in @left..@left + end {
+    if is_set(among, x - @left)
+        and lies_flat(@frame, @cup.rim, x, y)
+        and margin_at(@frame, @cup, x, y) >= tolerance {
+      best is some(seal) and not precedes(@frame, @cup, x, y, seal.x, y)
+    }
+  }
+}
+
 inline fn SealMap.candidate(self, column: Column, row: Size) -> Candidate {
   require row < @scores.size
+  claim result.x == @left + column and result.y == @top + row
+  claim if is_set(@clearance.rows[row], column) { is_measured(@frame, @cup, result) }
 
   Candidate {
     x: @left + column,
     y: @top + row,
     score: @scores[row][column],
-    margin: @clearance.steps(column, row, :all_directions),
-    play: @clearance.steps(column, row, :left_and_right)
-      + @clearance.steps(column, row, :up_and_down),
+    margin: @steps(column, row, :all_directions),
+    play: @steps(column, row, :left_and_right) + @steps(column, row, :up_and_down),
   }
+}
+
+inline fn SealMap.steps(self, column: Column, row: Size, way: Way) -> Int {
+  require row < @scores.size
+  claim if is_set(@clearance.rows[row], column) {
+    result == most_steps(@frame, @cup, @left + column, @top + row, way)
+  }
+
+  steps = @clearance.steps(column, row, way)
+  proof clearance_is_the_most(self, column, row, way, steps)
+  steps
 }
 
 pub inline fn goes_first(a: Candidate, b: Candidate) -> Bool {

@@ -1,0 +1,66 @@
+// Why a cell's clearance on the map is how far the cup can slide.
+
+part of seal_map
+
+spec fn has_the_seals(rows: [U128], left: Int, top: Int, frame: [U128], cup: Cup) -> Bool {
+  every x: Int, y: Int {
+    lies_flat(frame, cup.rim, x, y) == is_flat(rows, x - left, y - top)
+  }
+}
+
+// Whether each cell that's set is a seal, and has its score.
+spec fn has_their_scores(
+  rows: [U128],
+  scores: [[Int; row_width]],
+  left: Int,
+  top: Int,
+  frame: [U128],
+  cup: Cup,
+) -> Bool {
+  scores.size == rows.size and every row in 0..rows.size, column in 0..row_width {
+    if is_set(rows[row], column) {
+      lies_flat(frame, cup.rim, left + column, top + row)
+        and scores[row][column] == flat_count(frame, cup.mask, left + column, top + row)
+    }
+  }
+}
+
+// The cup can slide just where the map's cells are set.
+proof fn slides_on_the_map(map: SealMap, column: Column, row: Size, way: Way, steps: Int) {
+  spec rows = map.clearance.rows
+  spec x = map.left + column
+  spec y = map.top + row
+
+  require 0 <= steps <= 1 << 57
+
+  claim can_slide(map.frame, map.cup, x, y, way, steps)
+    == is_set_within(rows, column, row, way, steps)
+
+  if can_slide(map.frame, map.cup, x, y, way, steps) {
+    prove every near_y in row - rows_in(way, steps)..=row + rows_in(way, steps), near_x in column
+          - columns_in(way, steps)
+        ..=column + columns_in(way, steps) {
+      is_flat(rows, near_x, near_y)
+    } by {
+      prove lies_flat(map.frame, map.cup.rim, map.left + near_x, map.top + near_y)
+    }
+  }
+}
+
+proof fn clearance_is_the_most(map: SealMap, column: Column, row: Size, way: Way, steps: Int) {
+  spec x = map.left + column
+  spec y = map.top + row
+
+  require steps <= 1 << 56
+
+  claim if is_flat(map.clearance.rows, column, row)
+      and is_clearance(map.clearance.rows, column, row, way, steps) {
+    steps == most_steps(map.frame, map.cup, x, y, way)
+  } by {
+    prove lies_flat(map.frame, map.cup.rim, x, y)
+    slides_on_the_map(map, column, row, way, steps)
+    slides_on_the_map(map, column, row, way, steps + 1)
+    pick_rules.is_the_most(map.frame, map.cup, x, y, way, steps)
+    pick_rules.is_the_most(map.frame, map.cup, x, y, way, steps + 1)
+  }
+}
