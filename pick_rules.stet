@@ -107,3 +107,18 @@ pub spec fn Request.is_answered_by(self, kept: [Pick]) -> Bool {
     and kept.size <= @settings.count
     and (kept.size == @settings.count or every x: Int, y: Int { not @is_open(x, y, kept) })
 }
+
+// Whether the cup seals wherever the arm lands, within the tolerance of a pick.
+pub spec fn forgives(frame: [U128], cup: Cup, pick: Pick, tolerance: Int) -> Bool {
+  every x: Int, y: Int {
+    if distance(x, y, pick.x, pick.y) <= tolerance { lies_flat(frame, cup.rim, x, y) }
+  }
+}
+
+// Whether no pick is closer than the spacing to another, or to a failed spot.
+pub spec fn are_apart(kept: [Pick], failed: [Point], spacing: Int) -> Bool {
+  every j, pick in kept {
+    (every i in 0..j { distance(pick.x, pick.y, kept[i].x, kept[i].y) >= spacing })
+      and every spot in failed { distance(pick.x, pick.y, spot.x, spot.y) >= spacing }
+  }
+}

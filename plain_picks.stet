@@ -107,6 +107,8 @@ fn slide(frame: [U128], cup: Cup, x: Int, y: Int, way: Way) -> Int {
 }
 
 fn seals_within(frame: [U128], cup: Cup, x: Int, y: Int, way: Way, steps: Int) -> Bool {
+  require -row_width < x < row_width, -cup.rim.size < y < frame.size
+  require 0 <= steps <= row_width + frame.size
   claim result == can_slide(frame, cup, x, y, way, steps)
 
   across = if way == :up_and_down { 0 } else { steps }

@@ -4,8 +4,9 @@
 import u128 { U128 }
 import ./cells { is_set, row_width }
 import ./cups
+import ./pick_rules { can_slide }
 import ./rules { flat_count, flat_count_in_row, is_flat, lies_flat }
-import ./suction { Column, Cup, Grasp, Span, scan, score_at, seal_holds }
+import ./suction { Column, Cup, Grasp, Pick, Point, Span, choose_picks, scan, score_at, seal_holds }
 
 // `row_where` puts each answer in its own column's bit. The table stands for any caller's function.
 pub fn no_cell_is_misplaced(answers: [Bool; row_width]) -> U128 {
@@ -129,5 +130,69 @@ pub proof fn only_cells_under_the_mask_matter(
   prove every row in 0..cup.mask.size {
     flat_count_in_row(a, cup.mask[row], a_x, a_y + row)
       == flat_count_in_row(b, cup.mask[row], b_x, b_y + row)
+  }
+}
+
+// An arm that lands some cells off a pick, within the tolerance in each direction, gets a seal.
+pub proof fn a_near_miss_still_seals(
+  frame: [U128],
+  cup: Cup,
+  count: Int,
+  tolerance: Int,
+  spacing: Int,
+  failed: [Point],
+  x: Int,
+  y: Int,
+) {
+  claim if choose_picks(frame, cup, count, tolerance, spacing, failed) returns picks {
+    every pick in picks {
+      if -tolerance <= x - pick.x <= tolerance and -tolerance <= y - pick.y <= tolerance {
+        seal_holds(frame, cup, x, y)
+      }
+    }
+  }
+}
+
+spec fn is_near(pick: Pick, x: Int, y: Int, spacing: Int) -> Bool {
+  -spacing < pick.x - x < spacing and -spacing < pick.y - y < spacing
+}
+
+// The arm is never sent back to near where it failed, or to near another pick.
+pub proof fn no_place_is_tried_twice(
+  frame: [U128],
+  cup: Cup,
+  count: Int,
+  tolerance: Int,
+  spacing: Int,
+  failed: [Point],
+) {
+  claim if choose_picks(frame, cup, count, tolerance, spacing, failed) returns picks {
+    every i, pick in picks {
+      (every spot in failed { not is_near(pick, spot.x, spot.y, spacing) })
+        and every j, other in picks { i == j or not is_near(pick, other.x, other.y, spacing) }
+    }
+  }
+}
+
+// Each pick is one of the scan's points, and its margin promises no more and no less than is so.
+pub proof fn a_pick_tells_the_truth(
+  frame: [U128],
+  cup: Cup,
+  count: Int,
+  tolerance: Int,
+  spacing: Int,
+  failed: [Point],
+  pick: Pick,
+  error: Int,
+) {
+  require error >= 0
+  claim if choose_picks(frame, cup, count, tolerance, spacing, failed) returns picks
+      and picks.has(pick) {
+    scan(frame, cup).has(Grasp { x: pick.x, y: pick.y, score: pick.score })
+      and (error <= pick.margin) == can_slide(frame, cup, pick.x, pick.y, :all_directions, error)
+  }
+
+  if lies_flat(frame, cup.rim, pick.x, pick.y) {
+    pick_rules.is_the_most(frame, cup, pick.x, pick.y, :all_directions, error)
   }
 }

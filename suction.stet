@@ -13,8 +13,10 @@ import ./cups
 import ./drawing
 import ./fast
 import ./fast_picks
+import ./pick_rules { Request, are_apart, forgives }
 import ./picks { Settings }
 import ./plain
+import ./plain_picks
 import ./ranking { is_ranked }
 import ./rules { all_seal, flat_count, has_every_seal, lies_flat }
 
@@ -95,5 +97,29 @@ pub fn choose_picks(
   spacing: Int,
   failed: [Point] = [],
 ) -> List<Pick> fails PickError {
-  fast_picks.choose(frame, cup, Settings.new(count, tolerance, spacing), failed)
+  claim succeeds == (count >= 0 and tolerance >= 0 and spacing >= 1)
+  claim (fails :negative_count) == (count < 0)
+  claim (fails :negative_tolerance) == (count >= 0 and tolerance < 0)
+  claim if succeeds {
+    result == plain_picks.choose(frame, cup, Settings { count, tolerance, spacing }, failed)
+  }
+
+  claim if succeeds {
+    Request { frame, cup, settings: Settings { count, tolerance, spacing }, failed }.is_answered_by(
+      result
+    )
+  }
+
+  claim if succeeds {
+    every pick in result { forgives(frame, cup, pick, tolerance) }
+  }
+
+  claim if succeeds { are_apart(result, failed, spacing) }
+  claim never panics
+  claim terminates
+
+  settings = Settings.new(count, tolerance, spacing)
+  kept = fast_picks.choose(frame, cup, settings, failed)
+  proof pick_rules.answers_are_safe(Request { frame, cup, settings, failed }, kept)
+  kept
 }

@@ -66,3 +66,19 @@ pub proof fn only_one_answer(request: Request, a: [Pick], b: [Pick]) {
   if a.size < b.size { prove request.is_next(b[a.size], a) }
   if b.size < a.size { prove request.is_next(a[b.size], b) }
 }
+
+pub proof fn answers_are_safe(request: Request, kept: [Pick]) {
+  spec tolerance = request.settings.tolerance
+
+  require request.begins_with(kept)
+
+  claim every i, pick in kept { forgives(request.frame, request.cup, pick, tolerance) } by {
+    prove request.is_next(pick, kept[..i])
+    is_the_most(request.frame, request.cup, pick.x, pick.y, :all_directions, tolerance)
+    prove can_slide(request.frame, request.cup, pick.x, pick.y, :all_directions, tolerance)
+  }
+
+  claim are_apart(kept, request.failed, request.settings.spacing)
+
+  prove every i, pick in kept { request.is_clear(pick.x, pick.y, kept[..i]) }
+}

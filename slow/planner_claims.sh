@@ -15,7 +15,7 @@ cd "$scratch/planner"
 stet add "$package" robot/suction
 cat > src/main.stet <<'END'
 import u128 { U128 }
-import robot/suction { Cup, Grasp, Span, score_at, seal_holds }
+import robot/suction { Cup, Grasp, Pick, Point, Span, score_at, seal_holds }
 
 fn best_grasp(frame: [U128], cup: Cup) -> Grasp? {
   claim if result is some(best) { score_at(frame, cup, best.x, best.y) == best.score }
@@ -27,6 +27,26 @@ fn best_grasp(frame: [U128], cup: Cup) -> Grasp? {
   claim terminates
 
   suction.scan(frame, cup).first()
+}
+
+// The numbers come from the planner's settings, so they may be anything.
+fn next_pick(frame: [U128], cup: Cup, tolerance: Int, spacing: Int, failed: [Point]) -> Pick? {
+  claim if tolerance < 0 or spacing < 1 { result is none }
+  claim every x: i32, y: i32 {
+    if result is some(pick) and -tolerance <= x - pick.x <= tolerance and -tolerance <= y - pick.y <= tolerance {
+      seal_holds(frame, cup, x, y)
+    }
+  }
+
+  claim every spot in failed {
+    if result is some(pick) { pick.x != spot.x or pick.y != spot.y }
+  }
+
+  claim never panics
+  claim terminates
+
+  picks = suction.choose_picks(frame, cup, 1, tolerance, spacing, failed) catch _ { return none }
+  picks.first()
 }
 
 fn is_flawless(frame: [U128], cup: Cup, x: Int, y: Int) -> Bool {
@@ -82,6 +102,8 @@ fn main() -> u8 {
   for cup in [drawn_cup("#o#"), round_cup(3), solid_cup(frame)] {
     best = best_grasp(frame, cup) else return 1
     if not is_flawless(frame, cup, best.x, best.y) { return 1 }
+    if next_pick(frame, cup, tolerance: 0, spacing: 1, failed: []) is none { return 1 }
+    if next_pick(frame, cup, tolerance: 0, spacing: 0, failed: []) is not none { return 1 }
   }
 
   0
