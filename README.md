@@ -1,6 +1,7 @@
 # suction
 A Stet package that finds where a suction cup would seal on a frame of flatness bits, and ranks
-those grasp points. Add it with `stet add DIR robot/suction`, where DIR is this folder.
+those grasp points. It can also choose a few that forgive the arm's error. Add it with
+`stet add DIR robot/suction`, where DIR is this folder.
 
 ```stet
 import robot/suction { Cup }
@@ -29,6 +30,7 @@ cells inside it. A grasp's `x` and `y` say where the top left corner of the cup'
 | Call | What it does |
 |-|-|
 | `scan(frame, cup)` | Returns every grasp that seals, best first. Ties go from top to bottom, and then from left to right. |
+| `choose_picks(frame, cup, count, tolerance, spacing, failed)` | Returns a few seals that are safe and well apart. See [Picks](#picks). |
 | `seal_holds(frame, cup, x, y)` | Says whether every rim cell is on a flat cell. |
 | `score_at(frame, cup, x, y)` | Returns the score there, or none if the seal wouldn't hold. |
 | `Cup.new(rim, inside)` | Makes a cup from two lists of rows. It fails if their heights differ, or there's no rim. |
@@ -43,9 +45,62 @@ Passing a number that isn't a `Span` panics, so test one that comes from outside
 `suction.Span.of(n)`.
 
 A program that calls `scan` proves part of this package again, which adds about half a minute to its
-first `stet prove` or `stet release`.
+first `stet prove` or `stet release`. One that calls `choose_picks` takes about a third longer.
 
 To see a cup placed on a carton, run `stet build demo/main.stet -o tmp/demo && tmp/demo`.
+
+## Picks
+The scan's first grasp is usually at a parcel's corner, where it leaks if the arm lands one cell off.
+`choose_picks` gives the planner a short list to try instead.
+
+```stet
+import robot/suction { Cup, Point }
+
+fn main() -> u8 {
+  cup = Cup.round(diameter: 16, rim_width: 2)
+  carton = List.filled_by(96, y => suction.row_where(x => 30 <= x <= 89 and 20 <= y <= 69))
+
+  (count, tolerance, spacing) = (5, 2, 16)
+  failed = [Point { x: 36, y: 37 }]  // A lift with this cup has already failed here.
+  picks = suction.choose_picks(carton, cup, count, tolerance, spacing, failed) catch e {
+    Log.line("can't use the planner's settings: {e}")
+    return 1
+  }
+
+  for pick in picks {
+    Console.print("column {pick.x}, row {pick.y}: score {pick.score}, margin {pick.margin}")
+  }
+
+  0
+}
+```
+```text
+column 52, row 37: score 208, margin 17
+column 68, row 37: score 208, margin 6
+```
+
+| Argument | Meaning | Range |
+|-|-|-|
+| `count` | The most picks that are wanted. | 0 or more |
+| `tolerance` | How many cells off the arm may land. | 0 or more |
+| `spacing` | The least distance from a pick to another, or to a failed spot. | 1 or more |
+| `failed` | The offsets where a lift with this cup has failed. It can be left out. | Any, even far outside the frame |
+
+A number that's below its range makes the call fail with a `PickError`, which says which one it was.
+
+The **distance** between two offsets is the larger of their differences in columns and in rows. A
+seal's **margin** is the largest distance within which every offset seals too. Its **play** is the
+most cells that the cup can slide both left and right, sealing at every step, plus the same for up
+and down. That finds the middle of a long carton.
+
+1. The seals whose margin is at least the tolerance are ordered by score, then by margin and then by
+   play, largest first. Ties go from top to bottom, and then from left to right.
+2. Each in turn is kept if it's at least the spacing from every failed spot, and from every pick
+   that's been kept. One that's passed over blocks nothing.
+3. That stops at `count` picks. If too few qualify, the list is short or empty, and the tolerance and
+   the spacing are never relaxed to fill it.
+
+A pick's `x`, `y` and `score` are the scan's. Failed spots change no score, margin or play.
 
 ## Speed
 The scan tests the rim against 32 rows of offsets at once, and leaves them as soon as none is left.
