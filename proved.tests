@@ -1,4 +1,4 @@
-// Tries what's claimed of `scan` on a planner's frames, with none of the claims' own terms.
+// Tries what's claimed of grasps and picks on a planner's frames, without the claims' own terms.
 import /bench/scenes
 
 test "no grasp leaks or is offered twice, and no point scores more than the first" {
@@ -32,4 +32,23 @@ test "no round cup is offered over a seam that slants either way" {
   grasps = scan(frame, cup)
   for grasp in grasps { expect grasp.score == cup.best_score() }
   if diameter <= 40 { expect not grasps.is_empty() }
+}
+
+test "an arm that's two cells off a pick still seals, and a retry goes somewhere else" {
+  set_time_limit(120s)
+  frame = scenes.stream(6)[each(0, 1, 5)]
+  cup = each(Cup.round(8, 1), Cup.round(16, 2))
+  var failed = List<Point>()
+  for _ in 0..2 {
+    picks = choose_picks(frame, cup, 3, 2, 16, failed)
+    expect not picks.is_empty()
+    for pick in picks {
+      for y in pick.y - 2..=pick.y + 2 {
+        for x in pick.x - 2..=pick.x + 2 { expect seal_holds(frame, cup, x, y) }
+      }
+
+      expect failed.all(spot => (spot.x - pick.x).abs() >= 16 or (spot.y - pick.y).abs() >= 16)
+      failed.push(Point { x: pick.x, y: pick.y })
+    }
+  }
 }
