@@ -137,8 +137,6 @@ pub inline fn stretch_length_back(row: U128, end: Column) -> Int {
 
   shifted = window(row, end + 1 - row_width)
   length = count_at_end(shifted)
-  prove every column in end + 1 - length..=end { is_set(shifted, column + row_width - 1 - end) }
-  prove not is_set(shifted, row_width - 1 - length)
   prove length == 0 or is_set(shifted, row_width - length)
   length
 }

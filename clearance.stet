@@ -55,10 +55,7 @@ pub inline fn Clearance.steps(self, x: Column, y: Size, way: Way) -> Int {
   claim if is_set(@rows[y], x) { is_clearance(@rows, x, y, way, result) }
 
   match way {
-    :all_directions => {
-      proof no_margin_is_a_row_wide(@rows, x, y)
-      @margins[y][x]
-    }
+    :all_directions => @margins[y][x]
     :left_and_right => steps_across(@rows, x, y)
     :up_and_down => {
       (above, below) = (@above[y][x], @below[@rows.size - 1 - y][x])
@@ -73,7 +70,6 @@ inline fn steps_across(rows: [U128], x: Column, y: Size) -> Int {
   claim if is_set(rows[y], x) { is_clearance(rows, x, y, :left_and_right, result) }
 
   (left, right) = (cells.stretch_length_back(rows[y], x), cells.stretch_length(rows[y], x))
-  prove not is_flat(rows, x - left, y) and not is_flat(rows, x + right, y)
   min(left, right) - 1
 }
 
@@ -82,20 +78,15 @@ fn margins_of(rows: [U128]) -> List<[u8; row_width]> {
   claim result.size == rows.size and has_margins(rows, result, row_width)
 
   var margins = List.filled(rows.size, [u8(0); row_width]), left = copy rows
-  proof nothing_is_peeled_at_first(rows, margins)
   for margin in 0..row_width {
+    // The cells that are left have at least this margin, and the others have been given theirs.
     invariant is_core(rows, left, margin) and has_margins(rows, margins, margin)
 
-    if left.all(row => row == u128.zero) {
-      proof no_margin_is_wider(rows, left, margins, margin)
-      break
-    }
+    if left.all(row => row == u128.zero) { break }
 
     inner = peeled(left)
     proof peeling_takes_a_step(rows, left, inner, margin)
-    spec before = margins
     mark(edit margins, left, inner, u8(margin))
-    proof a_layer_has_one_margin(rows, left, inner, before, margins, margin)
     left = inner
   }
 
@@ -119,8 +110,6 @@ fn mark(edit margins: List<[u8; row_width]>, outer: [U128], inner: [U128], margi
   claim is_marked(old margins, margins, outer, inner, margin, margins.size)
 
   for y in 0..margins.size {
-    invariant is_marked(old margins, margins, outer, inner, margin, y)
-
     mark_row(edit margins[y], cells.without(outer[y], inner[y]), margin)
   }
 }

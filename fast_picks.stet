@@ -60,6 +60,8 @@ fn choose_on(map: SealMap, settings: Settings, failed: [Point]) -> List<Pick> {
     invariant shows_clear(clear, map, request, kept)
     invariant is_heap(leaders.items(), goes_first)
     invariant are_leaders(leaders.items(), request, kept, map.top + clear.size)
+
+    // Each pass keeps a pick, or else drops a leader that's no longer clear.
     decreases (
       count - kept.size,
       leaders.items().count(seal => not request.is_clear(seal.x, seal.y, kept)),
@@ -110,11 +112,7 @@ fn clear_of(map: SealMap, failed: [Point], spacing: Int) -> List<U128> {
   }
 
   var clear = List.filled(map.clearance.rows.size, u128.max_value)
-  for at, spot in failed {
-    invariant every row in 0..clear.size, column in 0..row_width {
-      is_set(clear[row], column) == is_far(failed[..at], map.left + column, map.top + row, spacing)
-    }
-
+  for spot in failed {
     remove_near(edit clear, i128(spot.x) - map.left, i128(spot.y) - map.top, spacing)
   }
 
@@ -130,14 +128,7 @@ fn remove_near(edit rows: [U128], column: i128, row: i128, spacing: Int) {
   (top, bottom) = near_range(row, spacing, rows.size)
   near = cells.without(cells.window(u128.max_value, -left), cells.window(u128.max_value, -right))
   prove every x in 0..row_width { is_set(near, x) == (left <= x < right) }
-  for y in top..bottom {
-    invariant every other in 0..rows.size, x in 0..row_width {
-      is_set(rows[other], x)
-        == (is_set((old rows)[other], x) and not (top <= other < y and left <= x < right))
-    }
-
-    rows[y] = cells.without(rows[y], near)
-  }
+  for y in top..bottom { rows[y] = cells.without(rows[y], near) }
 }
 
 // The start and the end of the numbers in `0..size` that are closer than `spacing` to `middle`.

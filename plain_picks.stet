@@ -16,6 +16,7 @@ pub fn choose(frame: [U128], cup: Cup, settings: Settings, failed: [Point]) -> L
   candidates = ordered_candidates(frame, cup, settings.tolerance)
   var kept = List<Pick>()
   for at, seal in candidates {
+    // The picks so far are right, and no seal that's been passed can be picked later.
     invariant request.begins_with(kept) and kept.size <= settings.count
     invariant every done in 0..at {
       not request.is_clear(candidates[done].x, candidates[done].y, kept)
@@ -24,9 +25,7 @@ pub fn choose(frame: [U128], cup: Cup, settings: Settings, failed: [Point]) -> L
     if kept.size == settings.count { break }
     if failed.all(spot => distance_to(seal, spot.x, spot.y) >= settings.spacing)
         and kept.all(pick => distance_to(seal, pick.x, pick.y) >= settings.spacing) {
-      prove request.is_open(seal.x, seal.y, kept)
       prove request.is_next(seal.pick(), kept)
-      proof pick_rules.can_keep(request, kept, seal.pick())
       kept.push(seal.pick())
     }
   }
@@ -52,10 +51,6 @@ fn ordered_candidates(frame: [U128], cup: Cup, tolerance: Int) -> List<Candidate
   seals = plain.find_seals(frame, cup)
   var candidates = List<Candidate>()
   for at, seal in seals {
-    invariant every found in candidates {
-      is_measured(frame, cup, found) and found.margin >= tolerance
-    }
-
     invariant every done in 0..at {
       if margin_at(frame, cup, seals[done].x, seals[done].y) >= tolerance {
         any found in candidates { found.x == seals[done].x and found.y == seals[done].y }

@@ -30,7 +30,6 @@ pub fn SealMap.new(frame: [U128], cup: Cup, seals: [Grasp]) -> SealMap {
 
   rim_row = cup.rim.find_where(row => row != u128.zero) else never
   (left, top) = (-cells.first(cup.rim[rim_row]), -rim_row)
-  prove is_set(cup.rim[rim_row], -left)
   prove every seal in seals { is_flat(frame, seal.x - left, seal.y - top) }
 
   var rows = List.filled(frame.size, u128.zero), scores = List.filled(frame.size, [0; row_width])

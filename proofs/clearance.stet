@@ -48,26 +48,6 @@ spec fn is_marked(
   }
 }
 
-proof fn nothing_is_peeled_at_first(rows: [U128], margins: [[u8; row_width]]) {
-  require margins.size == rows.size
-  claim is_core(rows, rows, 0) and has_margins(rows, margins, 0)
-}
-
-proof fn squares_nest(rows: [U128], x: Int, y: Int, less: Int, margin: Int) {
-  require 0 <= less <= margin
-  claim if is_set_within(rows, x, y, :all_directions, margin) {
-    is_set_within(rows, x, y, :all_directions, less) and is_flat(rows, x, y)
-  }
-}
-
-proof fn nine_squares_make_a_wider_one(rows: [U128], x: Int, y: Int, margin: Int) {
-  require margin >= 0
-  claim is_set_within(rows, x, y, :all_directions, margin + 1)
-    == (three_squares(rows, x, y - 1, margin)
-      and three_squares(rows, x, y, margin)
-      and three_squares(rows, x, y + 1, margin))
-}
-
 spec fn three_squares(rows: [U128], x: Int, y: Int, margin: Int) -> Bool {
   is_set_within(rows, x - 1, y, :all_directions, margin)
     and is_set_within(rows, x, y, :all_directions, margin)
@@ -80,8 +60,6 @@ proof fn core_has_three(rows: [U128], core: [U128], x: Int, y: Int, margin: Int)
 
   prove every near_x in x - 1..=x + 1 {
     is_flat(core, near_x, y) == is_set_within(rows, near_x, y, :all_directions, margin)
-  } by {
-    squares_nest(rows, near_x, y, 0, margin)
   }
 }
 
@@ -95,44 +73,6 @@ proof fn peeling_takes_a_step(rows: [U128], outer: [U128], inner: [U128], margin
     core_has_three(rows, outer, x, y - 1, margin)
     core_has_three(rows, outer, x, y, margin)
     core_has_three(rows, outer, x, y + 1, margin)
-    nine_squares_make_a_wider_one(rows, x, y, margin)
-  }
-}
-
-proof fn a_layer_has_one_margin(
-  rows: [U128],
-  outer: [U128],
-  inner: [U128],
-  before: [[u8; row_width]],
-  after: [[u8; row_width]],
-  margin: Int,
-) {
-  require margin >= 0, is_core(rows, outer, margin), is_core(rows, inner, margin + 1)
-  require has_margins(rows, before, margin),
-    is_marked(before, after, outer, inner, margin, rows.size)
-  claim has_margins(rows, after, margin + 1)
-
-  prove every y in 0..rows.size, x in 0..row_width {
-    if is_set(rows[y], x) and not is_set_within(rows, x, y, :all_directions, margin + 1) {
-      is_clearance(rows, x, y, :all_directions, after[y][x])
-    }
-  } by {
-    prove not is_flat(inner, x, y)
-    prove is_flat(outer, x, y) == is_set_within(rows, x, y, :all_directions, margin)
-    prove after[y][x] == if is_flat(outer, x, y) { margin } else { Int(before[y][x]) }
-  }
-}
-
-proof fn no_margin_is_wider(rows: [U128], core: [U128], margins: [[u8; row_width]], margin: Int) {
-  require is_core(rows, core, margin), has_margins(rows, margins, margin)
-  require every row in core { row == u128.zero }
-  claim has_margins(rows, margins, row_width)
-
-  prove every y in 0..rows.size, x in 0..row_width {
-    not is_set_within(rows, x, y, :all_directions, margin)
-  } by {
-    prove core[y] == u128.zero
-    prove not is_set(core[y], x)
   }
 }
 
@@ -148,20 +88,9 @@ spec fn has_counts(rows: [U128], counts: [[Size; row_width]], end: Int) -> Bool 
   every y in 0..min(end, counts.size), x in 0..row_width { is_count(rows, x, y, counts[y][x]) }
 }
 
-// No square that's this wide fits in a row.
-proof fn no_margin_is_a_row_wide(rows: [U128], x: Int, y: Int) {
-  claim not is_set_within(rows, x, y, :all_directions, row_width)
-
-  prove not is_flat(rows, x - row_width, y) or not is_flat(rows, x, y)
-}
-
 proof fn the_nearer_end_counts(rows: [U128], x: Int, y: Int, above: Int, below: Int) {
   require is_count(rows, x, y, above), is_count(rows.reversed(), x, rows.size - 1 - y, below)
   claim if is_flat(rows, x, y) { is_clearance(rows, x, y, :up_and_down, min(above, below)) }
-
-  prove every near_y in y + 1..=y + below { is_flat(rows, x, near_y) } by {
-    prove is_flat(rows.reversed(), x, rows.size - 1 - near_y)
-  }
 
   prove not is_flat(rows, x, y + below + 1)
 }

@@ -71,11 +71,6 @@ proof fn a_row_is_led(
   require shows_clear(clear, map, request, kept), row < clear.size
   require map.is_best(best, clear[row], row, request.settings.tolerance, row_width)
   claim is_leader(best, request, kept, map.top + row)
-
-  seals_are_on_the_map(map)
-  prove every x in map.left..map.left + row_width {
-    is_set(clear[row], x - map.left) == request.is_clear(x, map.top + row, kept)
-  }
 }
 
 proof fn one_more_row(
@@ -90,7 +85,6 @@ proof fn one_more_row(
   require is_permutation(after, with_best(before, best))
   claim are_leaders(after, request, kept, y + 1)
 
-  prove every seal in before { after.has(seal) }
   prove if best is some(seal) { after.has(seal) }
 }
 
@@ -140,10 +134,6 @@ proof fn a_leader_is_replaced(
   require is_permutation(others + [front], before), is_permutation(after, with_best(others, best))
   claim are_leaders(after, request, kept, end)
 
-  prove every seal in before { seal == front or others.has(seal) }
   prove every seal in others { before.has(seal) and after.has(seal) }
   prove if best is some(seal) { after.has(seal) }
-  prove every x: Int, y: Int {
-    if request.is_open(x, y, kept) { request.is_open(x, y, kept_before) }
-  }
 }

@@ -14,11 +14,6 @@ pub proof fn slides_end(frame: [U128], cup: Cup, x: Int, y: Int, way: Way, steps
   prove lies_flat(frame, cup.rim, x + columns_in(way, steps), y + rows_in(way, steps))
 }
 
-proof fn can_slide_less(frame: [U128], cup: Cup, x: Int, y: Int, way: Way, less: Int, steps: Int) {
-  require 0 <= less <= steps, can_slide(frame, cup, x, y, way, steps)
-  claim can_slide(frame, cup, x, y, way, less)
-}
-
 // A seal can slide just as far as `most_steps` says.
 pub proof fn is_the_most(frame: [U128], cup: Cup, x: Int, y: Int, way: Way, steps: Int) {
   spec most = most_steps(frame, cup, x, y, way)
@@ -28,21 +23,12 @@ pub proof fn is_the_most(frame: [U128], cup: Cup, x: Int, y: Int, way: Way, step
   claim most >= 0 and can_slide(frame, cup, x, y, way, steps) == (steps <= most)
 
   prove can_slide(frame, cup, x, y, way, 0)
-  prove most >= 0 and can_slide(frame, cup, x, y, way, most)
   slides_end(frame, cup, x, y, way, most)
-  prove not can_slide(frame, cup, x, y, way, most + 1)
-  if steps <= most {
-    can_slide_less(frame, cup, x, y, way, steps, most)
-  } else if can_slide(frame, cup, x, y, way, steps) {
-    can_slide_less(frame, cup, x, y, way, most + 1, steps)
-  }
 }
 
 pub proof fn can_keep(request: Request, kept: [Pick], pick: Pick) {
   require request.begins_with(kept), request.is_next(pick, kept)
   claim request.begins_with(kept + [pick])
-
-  prove every i in 0..=kept.size { (kept + [pick])[..i] == kept[..i] }
 }
 
 proof fn answers_begin_alike(request: Request, a: [Pick], b: [Pick], size: Int) {
@@ -52,8 +38,6 @@ proof fn answers_begin_alike(request: Request, a: [Pick], b: [Pick], size: Int) 
   if size > 0 {
     last = size - 1
     answers_begin_alike(request, a, b, last)
-    prove request.is_next(a[last], a[..last]) and request.is_next(b[last], a[..last])
-    prove a[last] == b[last]
   }
 }
 
@@ -63,8 +47,9 @@ pub proof fn only_one_answer(request: Request, a: [Pick], b: [Pick]) {
   claim a == b
 
   answers_begin_alike(request, a, b, min(a.size, b.size))
+
+  // The shorter list can't have stopped early, since the longer one's next pick was still open.
   if a.size < b.size { prove request.is_next(b[a.size], a) }
-  if b.size < a.size { prove request.is_next(a[b.size], b) }
 }
 
 pub proof fn answers_are_safe(request: Request, kept: [Pick]) {
@@ -75,10 +60,7 @@ pub proof fn answers_are_safe(request: Request, kept: [Pick]) {
   claim every i, pick in kept { forgives(request.frame, request.cup, pick, tolerance) } by {
     prove request.is_next(pick, kept[..i])
     is_the_most(request.frame, request.cup, pick.x, pick.y, :all_directions, tolerance)
-    prove can_slide(request.frame, request.cup, pick.x, pick.y, :all_directions, tolerance)
   }
 
   claim are_apart(kept, request.failed, request.settings.spacing)
-
-  prove every i, pick in kept { request.is_clear(pick.x, pick.y, kept[..i]) }
 }

@@ -35,16 +35,6 @@ proof fn slides_on_the_map(map: SealMap, column: Column, row: Size, way: Way, st
 
   claim can_slide(map.frame, map.cup, x, y, way, steps)
     == is_set_within(rows, column, row, way, steps)
-
-  if can_slide(map.frame, map.cup, x, y, way, steps) {
-    prove every near_y in row - rows_in(way, steps)..=row + rows_in(way, steps), near_x in column
-          - columns_in(way, steps)
-        ..=column + columns_in(way, steps) {
-      is_flat(rows, near_x, near_y)
-    } by {
-      prove lies_flat(map.frame, map.cup.rim, map.left + near_x, map.top + near_y)
-    }
-  }
 }
 
 proof fn clearance_is_the_most(map: SealMap, column: Column, row: Size, way: Way, steps: Int) {
@@ -57,9 +47,7 @@ proof fn clearance_is_the_most(map: SealMap, column: Column, row: Size, way: Way
       and is_clearance(map.clearance.rows, column, row, way, steps) {
     steps == most_steps(map.frame, map.cup, x, y, way)
   } by {
-    prove lies_flat(map.frame, map.cup.rim, x, y)
     slides_on_the_map(map, column, row, way, steps)
-    slides_on_the_map(map, column, row, way, steps + 1)
     pick_rules.is_the_most(map.frame, map.cup, x, y, way, steps)
     pick_rules.is_the_most(map.frame, map.cup, x, y, way, steps + 1)
   }
