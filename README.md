@@ -50,8 +50,8 @@ first `stet prove` or `stet release`. One that calls `choose_picks` takes about 
 To see a cup placed on a carton, run `stet build demo/main.stet -o tmp/demo && tmp/demo`.
 
 ## Picks
-The scan's first grasp is usually at a parcel's corner, where it leaks if the arm lands one cell off.
-`choose_picks` gives the planner a short list to try instead.
+The scan's first grasp is usually at a parcel's corner, where it leaks if the arm lands one cell
+off. `choose_picks` gives the planner a short list to try instead.
 
 ```stet
 import robot/suction { Cup, Point }
@@ -97,8 +97,8 @@ and down. That finds the middle of a long carton.
    play, largest first. Ties go from top to bottom, and then from left to right.
 2. Each in turn is kept if it's at least the spacing from every failed spot, and from every pick
    that's been kept. One that's passed over blocks nothing.
-3. That stops at `count` picks. If too few qualify, the list is short or empty, and the tolerance and
-   the spacing are never relaxed to fill it.
+3. That stops at `count` picks. If too few qualify, the list is short or empty, and the tolerance
+   and the spacing are never relaxed to fill it.
 
 A pick's `x`, `y` and `score` are the scan's. Failed spots change no score, margin or play.
 
@@ -107,9 +107,9 @@ The scan tests the rim against 32 rows of offsets at once, and leaves them as so
 It scores and ranks whole runs of neighboring seals, and then writes the grasps with vector stores.
 
 These times are from one x86-64 core with AVX-512. A planner that scans 20,000 frames of 96 to 480
-rows with three cups, and reads all 284 million grasps, takes 0.48 s and 4 MB. Nearly a third of that
-time is its own reading, and with only AVX2 it takes 0.63 s. To measure your own, run
-`stet build bench/planner.stet -o tmp/planner && tmp/planner`.
+rows with three cups, and reads all 284 million grasps, takes 0.48 s and 4 MB. Nearly a third of
+that time is its own reading, and with only AVX2 it takes 0.63 s. To measure your own, run `stet
+build bench/planner.stet -o tmp/planner && tmp/planner`.
 
 The table is for 128 rows and a cup of 24 cells across. It comes from bench/main.stet, which also
 times some unusual frames and cups.
@@ -128,9 +128,23 @@ test/scan_speed.stet fails unless `scan` is at least three times as fast as `sco
 offset, with the planner's frames and cups. That notices a scan that stops skipping, but not a small
 slowdown.
 
+`choose_picks` scans, measures all the seals in a few passes, and then only orders the best of each
+row. These times are from bench/picks.stet, with a cup of 16 cells across, on a machine that's about
+half as fast as the one above.
+
+| Frame | Picks | `choose_picks` |
+|-|-|-:|
+| The planner's frames, on average | 5 | 0.2 ms |
+| Wholly flat, with 480 rows | 5 | 1.5 ms |
+| The same | All 52,545 | 37 ms |
+
+A program's first few calls take up to three times as long. Besides the scan's list, a call needs
+about 3 KB for each row of a frame that has any seal. test/picks_speed.stet fails if five picks from
+the flat frame take longer than `score_at` on each offset, so it too only notices a large slowdown.
+
 ## What's proved
-These hold for every frame and every cup. rules.stet states the terms cell by cell, and proved.stet
-states what must never happen to a planner.
+These hold for every frame and every cup. rules.stet and pick_rules.stet state the terms cell by
+cell, and proved.stet states what must never happen to a planner.
 
 **Scanning.** These are proved of the tuned code that `scan` runs.
 - `scan` gives exactly the offsets, scores and order of testing each offset in turn (plain.stet).
@@ -142,6 +156,17 @@ states what must never happen to a planner.
   wraps.
 - `score_at` gives the number of flat cells under the mask, and no other cell can change it.
 - `scan`, `seal_holds` and `score_at` never panic, and `scan` always ends.
+
+**Picking.** These are proved of the tuned code that `choose_picks` runs, for any numbers and failed
+spots.
+- The picks are exactly those of testing each offset in turn (plain_picks.stet). Each is the best
+  seal that the tolerance and the spacing still allow, and the list is only short if none is left.
+- An arm that lands within the tolerance of a pick, in any direction, gets a seal.
+- No pick is closer than the spacing to another pick or to a failed spot.
+- Each pick is one of the scan's points, with its score. The seal holds everywhere within its
+  margin, and not everywhere within one cell more.
+- The call fails just when a number is below its range, and the error names the first that is. It
+  never panics, and always ends.
 
 **Making frames and cups.** None of these calls can panic either, unless `row_where`'s argument
 does, or `Cup.round` is passed a size that's out of range.
@@ -166,15 +191,15 @@ caller proves it. No other rule rests on a check at run time.
   test/vector_code.sh compares an optimized `scan` with the plain one, and a build without AVX-512
   with `score_at`. Only the versions that the testing machine chooses are run, so on x86-64 that
   leaves out arm64's and the one for processors without AVX2.
-- A program under `must not panic` can't call `scan` or `Cup.round`, since some of their guards are
-  only ruled out by this package's claims. It can put `claim never panics` on its own function
-  instead, as slow/planner_claims.sh does. That script takes over a minute, so `stet test` leaves
-  it out. Run it from this folder after changing a claim.
+- A program under `must not panic` can't call `scan`, `choose_picks` or `Cup.round`, since some of
+  their guards are only ruled out by this package's claims. It can put `claim never panics` on its
+  own function instead, as slow/planner_claims.sh does. That script takes over a minute, so
+  `stet test` leaves it out. Run it from this folder after changing a claim.
 - `row_where` with a function that changes something as it goes is only tested.
 - The wording of the errors' messages is only tested.
 
-The tests also compare `scan` with a separate model that uses no bit operations, in case the rules
-themselves are misstated.
+The tests also compare `scan` and `choose_picks` with a separate model that uses no bit operations,
+in case the rules themselves are misstated.
 
 ### How the scan's proof goes
 Each stage has claims about what it does, and the lemmas that join them are in proofs/.
@@ -186,3 +211,10 @@ Each stage has claims about what it does, and the lemmas that join them are in p
 | flaws.stet | Gives each seal the number of points by which it misses the best score. |
 | patches.stet | Ranks the seals and writes out their grasps, without losing or repeating one. |
 | fast.stet | Covers every row that can seal. Its answer keeps the rules, and only one answer can. |
+
+### How the picks' proof goes
+| Stage | What it's proved to do |
+|-|-|
+| clearance.stet | Measures how far each cell that's set is from one that isn't, in each way of sliding. |
+| seal_map.stet | Has a cell for each seal, with its score, margin and play, and finds the best in a row. |
+| fast_picks.stet | Always takes the best seal that's left. Its answer keeps the rules, and only one answer can. |

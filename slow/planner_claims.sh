@@ -33,7 +33,9 @@ fn best_grasp(frame: [U128], cup: Cup) -> Grasp? {
 fn next_pick(frame: [U128], cup: Cup, tolerance: Int, spacing: Int, failed: [Point]) -> Pick? {
   claim if tolerance < 0 or spacing < 1 { result is none }
   claim every x: i32, y: i32 {
-    if result is some(pick) and -tolerance <= x - pick.x <= tolerance and -tolerance <= y - pick.y <= tolerance {
+    if result is some(pick)
+        and -tolerance <= x - pick.x <= tolerance
+        and -tolerance <= y - pick.y <= tolerance {
       seal_holds(frame, cup, x, y)
     }
   }
