@@ -107,9 +107,9 @@ The scan tests the rim against 32 rows of offsets at once, and leaves them as so
 It scores and ranks whole runs of neighboring seals, and then writes the grasps with vector stores.
 
 These times are from one x86-64 core with AVX-512. A planner that scans 20,000 frames of 96 to 480
-rows with three cups, and reads all 284 million grasps, takes 0.48 s and 4 MB. Nearly a third of
-that time is its own reading, and with only AVX2 it takes 0.63 s. To measure your own, run `stet
-build bench/planner.stet -o tmp/planner && tmp/planner`.
+rows with three cups, and reads all 284 million grasps, takes 0.48 s and 4 MB. Nearly a third of that
+time is its own reading, and with only AVX2 it takes 0.63 s. To measure your own, run
+`stet build bench/planner.stet -o tmp/planner && tmp/planner`.
 
 The table is for 128 rows and a cup of 24 cells across. It comes from bench/main.stet, which also
 times some unusual frames and cups.
