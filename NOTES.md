@@ -1,7 +1,12 @@
 # Notes
 
 ## Open questions about the spec
-None.
+- **Should a target be kept if it seals, but isn't safe?** The ticket for targets keeps one that
+  "still seals" and scores as well as the other picks. Taken literally, that keeps one whose margin
+  is below the tolerance, which breaks rule 8, or one that's closer than the spacing to a failed
+  spot, which breaks rule 9. The ticket doesn't name those rules and none of its cases breaks them,
+  so they win, and such a target is ignored. The cost is that the arm still swerves when a stray cell
+  cuts the target's margin below the tolerance.
 
 ## Rules that must always hold
 1. The arm is never offered a point where a rim cell is on a cell that isn't flat.
@@ -15,6 +20,9 @@ None.
 8. An arm that lands within the tolerance of a pick, in any direction, gets a seal.
 9. No pick is closer than the spacing to another pick or to a failed spot.
 10. The picks are exactly those that testing each offset in turn would give.
+11. Without a target, the picks are chosen by their order and spacing alone. A target that's ignored
+    changes nothing.
+12. Giving a target never lowers the first pick's score.
 
 ## Other rules
 - A cup keeps any blank rows and columns that it was given, so a grasp's `x` or `y` can be negative.
