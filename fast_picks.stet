@@ -13,9 +13,16 @@ import ./rules { is_flat, lies_flat }
 import ./seal_map { SealMap, goes_first }
 
 // A cell of the map is clear until a failed spot or a pick is too close to it. The next pick is
-// always the best seal that's still clear, and so it's the best of its own row.
-pub fn choose(frame: [U128], cup: Cup, settings: Settings, failed: [Point]) -> List<Pick> {
-  spec request = Request { frame, cup, settings, failed }
+// always the best seal that's still clear, and so it's the best of its own row. Only the target
+// can go ahead of it.
+pub fn choose(
+  frame: [U128],
+  cup: Cup,
+  settings: Settings,
+  failed: [Point],
+  target: Point?,
+) -> List<Pick> {
+  spec request = Request { frame, cup, settings, failed, target }
 
   claim same as plain_picks.choose
   claim request.is_answered_by(result)
@@ -25,15 +32,19 @@ pub fn choose(frame: [U128], cup: Cup, settings: Settings, failed: [Point]) -> L
   kept = if seals.is_empty() {
     List<Pick>()
   } else {
-    choose_on(SealMap.new(frame, cup, seals), settings, failed)
+    choose_on(SealMap.new(frame, cup, seals), settings, failed, target)
   }
 
-  proof pick_rules.only_one_answer(request, kept, plain_picks.choose(frame, cup, settings, failed))
+  proof pick_rules.only_one_answer(
+    request,
+    kept,
+    plain_picks.choose(frame, cup, settings, failed, target),
+  )
   kept
 }
 
-fn choose_on(map: SealMap, settings: Settings, failed: [Point]) -> List<Pick> {
-  spec request = Request { frame: map.frame, cup: map.cup, settings, failed }
+fn choose_on(map: SealMap, settings: Settings, failed: [Point], target: Point?) -> List<Pick> {
+  spec request = Request { frame: map.frame, cup: map.cup, settings, failed, target }
 
   claim request.is_answered_by(result)
 
@@ -55,6 +66,17 @@ fn choose_on(map: SealMap, settings: Settings, failed: [Point]) -> List<Pick> {
   }
 
   proof seals_are_on_the_map(map)
+
+  // The front leader would be the first pick, so the target is kept if it scores as much.
+  if count > 0
+      and target is some(spot)
+      and open_seal_at(map, clear, spot, tolerance) is some(aimed)
+      and leaders.peek() is some(front)
+      and aimed.score >= front.score {
+    kept.push(aimed.pick())
+    remove_near(edit clear, aimed.x - map.left, aimed.y - map.top, spacing)
+  }
+
   while kept.size < count {
     invariant kept.size <= count and request.begins_with(kept)
     invariant shows_clear(clear, map, request, kept)
@@ -101,6 +123,18 @@ fn choose_on(map: SealMap, settings: Settings, failed: [Point]) -> List<Pick> {
   }
 
   kept
+}
+
+// The seal at an offset that may be far outside the map, if it's clear and has enough margin.
+fn open_seal_at(map: SealMap, clear: [U128], spot: Point, tolerance: Int) -> Candidate? {
+  require clear.size == map.clearance.rows.size
+
+  if not (map.left <= spot.x < map.left + row_width and map.top <= spot.y < map.top + clear.size) {
+    return none
+  }
+
+  (column, row) = (spot.x - map.left, spot.y - map.top)
+  map.best_of(cells.both(clear[row], cells.with_cell(u128.zero, column)), row, tolerance)
 }
 
 // The map's cells that are far enough from every failed spot.

@@ -10,8 +10,8 @@ test "a planner's frames, as one lift after another fails" {
 
   var failed = List<Point>()
   for _ in 0..2 {
-    kept = choose(frame, cup, settings, failed)
-    expect kept == plain_picks.choose(frame, cup, settings, failed)
+    kept = choose(frame, cup, settings, failed, target: none)
+    expect kept == plain_picks.choose(frame, cup, settings, failed, target: none)
     for pick in kept.first_items(3) { failed.push(Point { x: pick.x, y: pick.y }) }
   }
 }

@@ -68,7 +68,13 @@ pub spec fn precedes(frame: [U128], cup: Cup, a_x: Int, a_y: Int, b_x: Int, b_y:
   a_y < b_y or a_y == b_y and a_x < b_x
 }
 
-pub spec data Request { frame: List<U128>, cup: Cup, settings: Settings, failed: List<Point> }
+pub spec data Request {
+  frame: List<U128>,
+  cup: Cup,
+  settings: Settings,
+  failed: List<Point>,
+  target: Point?,
+}
 
 // Whether an offset is at least the spacing from every failed spot, and from each of some picks.
 pub spec fn Request.is_clear(self, x: Int, y: Int, kept: [Pick]) -> Bool {
@@ -83,15 +89,31 @@ pub spec fn Request.is_open(self, x: Int, y: Int, kept: [Pick]) -> Bool {
     and @is_clear(x, y, kept)
 }
 
-// Whether a pick is the first in order of the offsets that are open, with its score and margin.
+// Whether the target has to be the first pick: it's open, and no open offset scores higher.
+pub spec fn Request.keeps_target(self) -> Bool {
+  opaque
+
+  @target is some(spot) and @is_open(spot.x, spot.y, []) and every x: Int, y: Int {
+    if @is_open(x, y, []) {
+      flat_count(@frame, @cup.mask, x, y) <= flat_count(@frame, @cup.mask, spot.x, spot.y)
+    }
+  }
+}
+
+// Whether a pick is the first in order of the offsets that are open, with its score and margin. A
+// target that's kept goes ahead of that order.
 pub spec fn Request.is_next(self, pick: Pick, kept: [Pick]) -> Bool {
   opaque
 
   @is_open(pick.x, pick.y, kept)
     and pick.score == flat_count(@frame, @cup.mask, pick.x, pick.y)
     and pick.margin == margin_at(@frame, @cup, pick.x, pick.y)
-    and every x: Int, y: Int {
-      if @is_open(x, y, kept) { not precedes(@frame, @cup, x, y, pick.x, pick.y) }
+    and if kept.is_empty() and @keeps_target() {
+      @target == Point { x: pick.x, y: pick.y }
+    } else {
+      every x: Int, y: Int {
+        if @is_open(x, y, kept) { not precedes(@frame, @cup, x, y, pick.x, pick.y) }
+      }
     }
 }
 

@@ -8,13 +8,25 @@ import ./pick_rules { Request, can_slide, distance, is_measured, margin_at, most
 import ./plain
 import ./rules { lies_flat }
 
-pub fn choose(frame: [U128], cup: Cup, settings: Settings, failed: [Point]) -> List<Pick> {
-  spec request = Request { frame, cup, settings, failed }
+pub fn choose(
+  frame: [U128],
+  cup: Cup,
+  settings: Settings,
+  failed: [Point],
+  target: Point?,
+) -> List<Pick> {
+  spec request = Request { frame, cup, settings, failed, target }
 
   claim request.is_answered_by(result)
 
   candidates = ordered_candidates(frame, cup, settings.tolerance)
   var kept = List<Pick>()
+  if settings.count > 0
+      and target is some(spot)
+      and kept_target(spot, candidates, failed, settings.spacing) is some(seal) {
+    kept.push(seal.pick())
+  }
+
   for at, seal in candidates {
     // The picks so far are right, and no seal that's been passed can be picked later.
     invariant request.begins_with(kept) and kept.size <= settings.count
@@ -23,7 +35,7 @@ pub fn choose(frame: [U128], cup: Cup, settings: Settings, failed: [Point]) -> L
     }
 
     if kept.size == settings.count { break }
-    if failed.all(spot => distance_to(seal, spot.x, spot.y) >= settings.spacing)
+    if is_far(seal, failed, settings.spacing)
         and kept.all(pick => distance_to(seal, pick.x, pick.y) >= settings.spacing) {
       prove request.is_next(seal.pick(), kept)
       kept.push(seal.pick())
@@ -31,6 +43,18 @@ pub fn choose(frame: [U128], cup: Cup, settings: Settings, failed: [Point]) -> L
   }
 
   kept
+}
+
+// The candidate at the target, if it's far from the failed spots and none that is scores higher.
+fn kept_target(
+  target: Point,
+  candidates: [Candidate],
+  failed: [Point],
+  spacing: Int,
+) -> Candidate? {
+  seal = try candidates.first_where(found => found.x == target.x and found.y == target.y)
+  is_beaten = candidates.any(other => other.score > seal.score and is_far(other, failed, spacing))
+  if is_far(seal, failed, spacing) and not is_beaten { seal } else { none }
 }
 
 // The seals whose margin is at least the tolerance, best first.
@@ -74,6 +98,10 @@ fn goes_first(a: Candidate, b: Candidate) -> Bool {
   if a.margin != b.margin { return a.margin > b.margin }
   if a.play != b.play { return a.play > b.play }
   if a.y != b.y { a.y < b.y } else { a.x < b.x }
+}
+
+fn is_far(seal: Candidate, failed: [Point], spacing: Int) -> Bool {
+  failed.all(spot => distance_to(seal, spot.x, spot.y) >= spacing)
 }
 
 fn distance_to(seal: Candidate, x: Int, y: Int) -> i128 {

@@ -89,6 +89,10 @@ pub fn scan(frame: [U128], cup: Cup) -> List<Grasp> {
 // The highest score comes first, then the widest margin, and then the seal that's nearest to the
 // middle of its parcel. Any ties are in the scan's order. If too few seals qualify, the list is
 // short or empty. It only fails if the count or the tolerance is below 0, or the spacing below 1.
+//
+// The `target` is the offset that the arm is already heading for. It's the first pick if it still
+// qualifies, by the tolerance and the failed spots, and no other pick would score higher. The rest
+// then keep their distance from it. Any other target is ignored, however far out it is.
 pub fn choose_picks(
   frame: [U128],
   cup: Cup,
@@ -96,18 +100,23 @@ pub fn choose_picks(
   tolerance: Int,
   spacing: Int,
   failed: [Point] = [],
+  target: Point? = none,
 ) -> List<Pick> fails PickError {
   claim succeeds == (count >= 0 and tolerance >= 0 and spacing >= 1)
   claim (fails :negative_count) == (count < 0)
   claim (fails :negative_tolerance) == (count >= 0 and tolerance < 0)
   claim if succeeds {
-    result == plain_picks.choose(frame, cup, Settings { count, tolerance, spacing }, failed)
+    result == plain_picks.choose(frame, cup, Settings { count, tolerance, spacing }, failed, target)
   }
 
   claim if succeeds {
-    Request { frame, cup, settings: Settings { count, tolerance, spacing }, failed }.is_answered_by(
-      result
-    )
+    Request {
+      frame,
+      cup,
+      settings: Settings { count, tolerance, spacing },
+      failed,
+      target,
+    }.is_answered_by(result)
   }
 
   claim if succeeds {
@@ -119,7 +128,7 @@ pub fn choose_picks(
   claim terminates
 
   settings = Settings.new(count, tolerance, spacing)
-  kept = fast_picks.choose(frame, cup, settings, failed)
-  proof pick_rules.answers_are_safe(Request { frame, cup, settings, failed }, kept)
+  kept = fast_picks.choose(frame, cup, settings, failed, target)
+  proof pick_rules.answers_are_safe(Request { frame, cup, settings, failed, target }, kept)
   kept
 }

@@ -11,8 +11,13 @@ fn pick(x: Int, y: Int, score: Int, margin: Int) -> Pick { Pick { x, y, score, m
 fn large_cup() -> Cup { Cup.round(diameter: 16, rim_width: 2) }
 fn carton() -> List<U128> { frame_where(96, (x, y) => 30 <= x <= 89 and 20 <= y <= 69) }
 
-fn carton_picks(count: Int, tolerance: Int, failed: [Point] = []) -> List<Pick> {
-  choose_picks(carton(), large_cup(), count, tolerance, spacing: 16, failed: failed)
+fn carton_picks(
+  count: Int,
+  tolerance: Int,
+  failed: [Point] = [],
+  target: Point? = none,
+) -> List<Pick> {
+  choose_picks(carton(), large_cup(), count, tolerance, spacing: 16, failed: failed, target: target)
 }
 
 test "a carton's middle comes first, and the tolerance is never relaxed to fill the list" {
@@ -114,4 +119,92 @@ test "a wholly flat frame is picked in its middle, and has a pick for each of th
   points = picks.map(each_pick => Grasp { x: each_pick.x, y: each_pick.y, score: each_pick.score })
   expect picks.size == 52_545
   expect points.sorted_by(point => (point.y, point.x)) == suction.scan(frame, large_cup())
+}
+
+fn at(x: Int, y: Int) -> Point { Point { x, y } }
+
+// The carton's first pick, when one of its cells isn't flat.
+fn dented_carton_pick(dent: Point, tolerance: Int, target: Point?) -> List<Pick> {
+  frame = frame_where(96, (x, y) => 30 <= x <= 89 and 20 <= y <= 69 and at(x, y) != dent)
+  choose_picks(frame, large_cup(), count: 1, tolerance: tolerance, spacing: 16, target: target)
+}
+
+test "a target that scores as well as any pick comes first, and counts toward the count" {
+  set_time_limit(120s)
+  expect carton_picks(5, 2, target: at(45, 30))
+    == [pick(45, 30, 208, 10), pick(61, 37, 208, 13), pick(45, 46, 208, 8)]
+  expect carton_picks(1, 2, target: at(45, 30)) == [pick(45, 30, 208, 10)]
+  expect carton_picks(0, 2, target: at(45, 30)) == []
+}
+
+test "a target that would be picked anyway is only picked once" {
+  set_time_limit(120s)
+  (middle, left, right) = (pick(52, 37, 208, 17), pick(36, 37, 208, 6), pick(68, 37, 208, 6))
+  expect carton_picks(5, 2, target: none) == [middle, left, right]
+  expect carton_picks(5, 2, target: at(52, 37)) == [middle, left, right]
+  expect carton_picks(5, 2, target: at(68, 37)) == [right, middle, left]
+}
+
+test "a target that leaks blocks nothing, however far out it is" {
+  set_time_limit(120s)
+  (least, most) = (Int.min_value(), Int.max_value())
+  target = each(at(29, 37), at(most, least), at(least, most), at(52 + 128, 37), at(52, 96))
+  expect carton_picks(5, 2, target: target) == carton_picks(5, 2)
+  expect choose_picks([], large_cup(), 5, 2, 16, target: target) == []
+}
+
+test "a target is kept when a stray cell cuts its margin, but not when one cuts its score" {
+  set_time_limit(120s)
+  expect dented_carton_pick(at(72, 45), 2, target: none) == [pick(43, 37, 208, 13)]
+  expect dented_carton_pick(at(72, 45), 2, target: at(52, 37)) == [pick(52, 37, 208, 4)]
+  expect dented_carton_pick(at(60, 45), 2, target: none) == [pick(37, 37, 208, 7)]
+  expect dented_carton_pick(at(60, 45), 2, target: at(52, 37)) == [pick(37, 37, 208, 7)]
+}
+
+test "the picks after a target keep their distance from it, and from a failed spot" {
+  expect carton_picks(2, 2, [at(36, 37)], target: at(60, 40))
+    == [pick(60, 40, 208, 14), pick(52, 24, 208, 4)]
+}
+
+test "a flawed target is kept once no pick is better" {
+  (cup, target) = (Cup.round(diameter: 8, rim_width: 1), at(21, 1))
+  one_dent = frame_where(10, (x, y) => (x <= 9 or 20 <= x <= 29) and (x, y) != (24, 4))
+  expect choose_picks(one_dent, cup, 2, 1, 8, target: target)
+    == [pick(1, 1, 52, 1), pick(21, 1, 51, 1)]
+
+  two_dents = frame_where(10, (x, y) => (x <= 9 or 20 <= x <= 29) and (x % 20, y) != (4, 4))
+  expect choose_picks(two_dents, cup, 2, 1, 8, target: target)
+    == [pick(21, 1, 51, 1), pick(1, 1, 51, 1)]
+}
+
+test "a target can be at a negative offset, and doesn't change what's refused" {
+  (frame, cup) = (frame_where(3, (x, _) => x <= 2), Cup.parse("...\n...\n..#"))
+  expect choose_picks(frame, cup, 3, 0, 1, target: at(-2, -2))
+    == [pick(-2, -2, 1, 0), pick(-1, -1, 1, 1), pick(-1, -2, 1, 0)]
+  expect choose_picks(frame, cup, 3, 0, 0, target: at(-2, -2)) fails :spacing_below_one
+}
+
+test "a target whose margin is below the tolerance is ignored, though it seals" {
+  set_time_limit(120s)
+  expect dented_carton_pick(at(72, 45), 4, target: at(52, 37)) == [pick(52, 37, 208, 4)]
+  expect dented_carton_pick(at(72, 45), 5, target: at(52, 37)) == [pick(43, 37, 208, 13)]
+  expect carton_picks(5, 2, target: at(31, 37)) == carton_picks(5, 2)
+  expect carton_picks(5, 18, target: at(52, 37)) == []
+}
+
+test "a target that's closer than the spacing to a failed spot is ignored" {
+  set_time_limit(120s)
+  failed = [at(36, 37)]
+  expect carton_picks(1, 2, failed, target: at(52, 30)) == [pick(52, 30, 208, 10)]
+  expect carton_picks(5, 2, failed, target: each(at(51, 30), at(36, 37)))
+    == carton_picks(5, 2, failed)
+}
+
+test "a seal that can't be picked doesn't beat the target" {
+  cup = Cup.round(diameter: 8, rim_width: 1)
+  frame =
+    frame_where(10, (x, y) => (x <= 9 or 20 <= x <= 29) and (x % 20, y) != (4, 4) or 40 <= x <= 47)
+  expect choose_picks(frame, cup, 1, 0, 8, target: at(21, 1)) == [pick(40, 1, 52, 0)]
+  expect choose_picks(frame, cup, 1, 1, 8, target: at(21, 1)) == [pick(21, 1, 51, 1)]
+  expect choose_picks(frame, cup, 1, 0, 8, [at(40, 1)], target: at(21, 1)) == [pick(21, 1, 51, 1)]
 }
