@@ -56,6 +56,7 @@ fn model_picks(
   tolerance: Int,
   spacing: Int,
   failed: [Point],
+  target: Point?,
 ) -> List<Pick> {
   seals = Set.of(grasps.map(seal => (seal.x, seal.y)))
   ordered = grasps
@@ -66,9 +67,19 @@ fn model_picks(
     })
     .filter(((pick, _)) => pick.margin >= tolerance)
     .sorted_by(((pick, play)) => (-pick.score, -pick.margin, -play, pick.y, pick.x))
+    .map(((pick, _)) => pick)
 
+  usual = model_keep(ordered, count, spacing, failed)
+  aimed = ordered.first_where(pick => target == Point { x: pick.x, y: pick.y }) else return usual
+
+  // A target that's too close to a failed spot is passed over there, like any other seal.
+  if usual.any(pick => pick.score > aimed.score) { return usual }
+  model_keep([aimed] + ordered, count, spacing, failed)
+}
+
+fn model_keep(ordered: [Pick], count: Int, spacing: Int, failed: [Point]) -> List<Pick> {
   var picks = List<Pick>(), taken = copy failed
-  for (pick, _) in ordered {
+  for pick in ordered {
     if taken.all(spot => max((spot.x - pick.x).abs(), (spot.y - pick.y).abs()) >= spacing) {
       picks.push(pick)
       taken.push(Point { x: pick.x, y: pick.y })
@@ -120,7 +131,7 @@ test "a straight rim of any length stops at a broken cell, on either side of the
     == model_scan(frame, rim, rim)
 }
 
-test "the picks are the model's" (height: u8, width: u8) {
+test "the picks are the model's, with a target or without" (height: u8, width: u8) {
   set_time_limit(120s)
   span = 1 + Int(width) % 6
   left = sim.one_of([0, 61, 128 - span])
@@ -133,6 +144,21 @@ test "the picks are the model's" (height: u8, width: u8) {
     List.filled_by(Sim.below(4), _ => Point { x: Sim.below(160) - 16 - left, y: Sim.below(24) - 6 })
 
   cup = Cup.new(rows_of(rim), rows_of(inside))
+  grasps = model_scan(frame, rim, inside)
   expect suction.choose_picks(rows_of(frame), cup, count, tolerance, spacing, failed)
-    == model_picks(model_scan(frame, rim, inside), count, tolerance, spacing, failed)
+    == model_picks(grasps, count, tolerance, spacing, failed, target: none)
+
+  // The scan's last point is the likeliest to have a lower score than the picks.
+  var targets =
+    failed.first_items(1) + [Point { x: Sim.below(160) - 16 - left, y: Sim.below(24) - 6 }]
+  if grasps.last() is some(worst) {
+    for seal in [grasps[Sim.below(grasps.size)], worst] {
+      targets.push(Point { x: seal.x, y: seal.y })
+    }
+  }
+
+  for target in targets {
+    expect suction.choose_picks(rows_of(frame), cup, count, tolerance, spacing, failed, target)
+      == model_picks(grasps, count, tolerance, spacing, failed, target)
+  }
 }
