@@ -6,7 +6,7 @@ import u128 { U128 }
 import ./cells { is_set, row_width }
 import ./cups { Cup }
 import ./fast
-import ./pick_rules { Request, distance, is_measured, precedes }
+import ./pick_rules { Request, distance, is_measured, margin_at, precedes }
 import ./picks { Candidate, Pick, Point, Settings }
 import ./plain_picks
 import ./rules { is_flat, lies_flat }
@@ -57,6 +57,7 @@ fn choose_on(map: SealMap, settings: Settings, failed: [Point], target: Point?) 
   for row in 0..clear.size {
     invariant is_heap(leaders.items(), goes_first)
     invariant are_leaders(leaders.items(), request, kept, map.top + row)
+    invariant every seal in leaders.items() { request.is_clear(seal.x, seal.y, kept) }
 
     spec before = leaders.items()
     best = map.best_of(clear[row], row, tolerance)
@@ -68,17 +69,26 @@ fn choose_on(map: SealMap, settings: Settings, failed: [Point], target: Point?) 
   proof seals_are_on_the_map(map)
 
   // The front leader would be the first pick, so the target is kept if it scores as much.
-  if count > 0
-      and target is some(spot)
-      and open_seal_at(map, clear, spot, tolerance) is some(aimed)
-      and leaders.peek() is some(front)
-      and aimed.score >= front.score {
-    kept.push(aimed.pick())
-    remove_near(edit clear, aimed.x - map.left, aimed.y - map.top, spacing)
+  aimed = if target is some(spot) { open_seal_at(map, clear, spot, tolerance) } else { none }
+  first = leaders.peek()
+  proof the_front_decides_on_the_target(
+    request,
+    leaders.items(),
+    first,
+    aimed,
+    map.top + clear.size,
+  )
+  if count > 0 and aimed is some(seal) and first is some(front) and seal.score >= front.score {
+    proof pick_rules.can_keep(request, kept, seal.pick())
+    kept.push(seal.pick())
+    spec clear_before = clear
+    remove_near(edit clear, seal.x - map.left, seal.y - map.top, spacing)
+    proof a_pick_is_cleared(map, request, [], seal.pick(), clear_before, clear)
   }
 
   while kept.size < count {
     invariant kept.size <= count and request.begins_with(kept)
+    invariant if kept.is_empty() and count > 0 { not request.keeps_target() }
     invariant shows_clear(clear, map, request, kept)
     invariant is_heap(leaders.items(), goes_first)
     invariant are_leaders(leaders.items(), request, kept, map.top + clear.size)
@@ -128,6 +138,13 @@ fn choose_on(map: SealMap, settings: Settings, failed: [Point], target: Point?) 
 // The seal at an offset that may be far outside the map, if it's clear and has enough margin.
 fn open_seal_at(map: SealMap, clear: [U128], spot: Point, tolerance: Int) -> Candidate? {
   require clear.size == map.clearance.rows.size
+  claim (result is not none)
+    == (lies_flat(map.frame, map.cup.rim, spot.x, spot.y)
+      and margin_at(map.frame, map.cup, spot.x, spot.y) >= tolerance
+      and is_flat(clear, spot.x - map.left, spot.y - map.top))
+  claim if result is some(seal) {
+    seal.x == spot.x and seal.y == spot.y and is_measured(map.frame, map.cup, seal)
+  }
 
   if not (map.left <= spot.x < map.left + row_width and map.top <= spot.y < map.top + clear.size) {
     return none

@@ -20,16 +20,19 @@ pub fn choose(
   claim request.is_answered_by(result)
 
   candidates = ordered_candidates(frame, cup, settings.tolerance)
+  aimed = kept_target(target, candidates, failed, settings.spacing)
+  prove (aimed is not none) == request.keeps_target()
+
   var kept = List<Pick>()
-  if settings.count > 0
-      and target is some(spot)
-      and kept_target(spot, candidates, failed, settings.spacing) is some(seal) {
+  if settings.count > 0 and aimed is some(seal) {
+    prove request.is_next(seal.pick(), kept)
     kept.push(seal.pick())
   }
 
   for at, seal in candidates {
     // The picks so far are right, and no seal that's been passed can be picked later.
     invariant request.begins_with(kept) and kept.size <= settings.count
+    invariant if kept.is_empty() and settings.count > 0 { not request.keeps_target() }
     invariant every done in 0..at {
       not request.is_clear(candidates[done].x, candidates[done].y, kept)
     }
@@ -47,12 +50,13 @@ pub fn choose(
 
 // The candidate at the target, if it's far from the failed spots and none that is scores higher.
 fn kept_target(
-  target: Point,
+  target: Point?,
   candidates: [Candidate],
   failed: [Point],
   spacing: Int,
 ) -> Candidate? {
-  seal = try candidates.first_where(found => found.x == target.x and found.y == target.y)
+  spot = try target
+  seal = try candidates.first_where(found => found.x == spot.x and found.y == spot.y)
   is_beaten = candidates.any(other => other.score > seal.score and is_far(other, failed, spacing))
   if is_far(seal, failed, spacing) and not is_beaten { seal } else { none }
 }

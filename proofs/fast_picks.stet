@@ -102,7 +102,39 @@ proof fn the_front_is_next(
 
   require every seal in leaders { not goes_first(seal, front) }
   require request.is_clear(front.x, front.y, kept)
+  require if kept.is_empty() { not request.keeps_target() }
   claim request.is_next(front.pick(), kept)
+}
+
+// Before the first pick every leader is clear, so the front one has the best score that's open.
+proof fn the_front_decides_on_the_target(
+  request: Request,
+  leaders: [Candidate],
+  first: Candidate?,
+  aimed: Candidate?,
+  end: Int,
+) {
+  require are_leaders(leaders, request, [], end)
+  require every seal in leaders { request.is_clear(seal.x, seal.y, []) }
+  require every x: Int, y: Int {
+    if lies_flat(request.frame, request.cup.rim, x, y) { y < end }
+  }
+
+  require if first is some(front) {
+    leaders.has(front) and every seal in leaders { not goes_first(seal, front) }
+  } else {
+    leaders.is_empty()
+  }
+
+  require (aimed is not none)
+    == (request.target is some(spot) and request.is_open(spot.x, spot.y, []))
+  require if aimed is some(seal) {
+    is_safe(request, seal) and request.target == Point { x: seal.x, y: seal.y }
+  }
+
+  claim request.keeps_target()
+    == (aimed is some(seal) and first is some(front) and seal.score >= front.score)
+  claim if aimed is some(seal) and request.keeps_target() { request.is_next(seal.pick(), []) }
 }
 
 proof fn a_pick_is_cleared(
