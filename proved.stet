@@ -4,7 +4,8 @@
 import u128 { U128 }
 import ./cells { is_set, row_width }
 import ./cups
-import ./pick_rules { can_slide }
+import ./pick_rules { Request, can_slide, distance, precedes }
+import ./picks { Settings }
 import ./rules { flat_count, flat_count_in_row, is_flat, lies_flat }
 import ./suction { Column, Cup, Grasp, Pick, Point, Span, choose_picks, scan, score_at, seal_holds }
 
@@ -141,10 +142,11 @@ pub proof fn a_near_miss_still_seals(
   tolerance: Int,
   spacing: Int,
   failed: [Point],
+  target: Point?,
   x: Int,
   y: Int,
 ) {
-  claim if choose_picks(frame, cup, count, tolerance, spacing, failed) returns picks {
+  claim if choose_picks(frame, cup, count, tolerance, spacing, failed, target) returns picks {
     every pick in picks {
       if -tolerance <= x - pick.x <= tolerance and -tolerance <= y - pick.y <= tolerance {
         seal_holds(frame, cup, x, y)
@@ -165,8 +167,9 @@ pub proof fn no_place_is_tried_twice(
   tolerance: Int,
   spacing: Int,
   failed: [Point],
+  target: Point?,
 ) {
-  claim if choose_picks(frame, cup, count, tolerance, spacing, failed) returns picks {
+  claim if choose_picks(frame, cup, count, tolerance, spacing, failed, target) returns picks {
     every i, pick in picks {
       (every spot in failed { not is_near(pick, spot.x, spot.y, spacing) })
         and every j, other in picks { i == j or not is_near(pick, other.x, other.y, spacing) }
@@ -182,11 +185,12 @@ pub proof fn a_pick_tells_the_truth(
   tolerance: Int,
   spacing: Int,
   failed: [Point],
+  target: Point?,
   pick: Pick,
   error: Int,
 ) {
   require error >= 0
-  claim if choose_picks(frame, cup, count, tolerance, spacing, failed) returns picks
+  claim if choose_picks(frame, cup, count, tolerance, spacing, failed, target) returns picks
       and picks.has(pick) {
     scan(frame, cup).has(Grasp { x: pick.x, y: pick.y, score: pick.score })
       and (error <= pick.margin) == can_slide(frame, cup, pick.x, pick.y, :all_directions, error)
@@ -195,4 +199,75 @@ pub proof fn a_pick_tells_the_truth(
   if lies_flat(frame, cup.rim, pick.x, pick.y) {
     pick_rules.is_the_most(frame, cup, pick.x, pick.y, :all_directions, error)
   }
+}
+
+// With no target, nothing goes ahead of the order: no offset that's still open precedes a pick.
+pub proof fn the_order_decides_without_a_target(
+  frame: [U128],
+  cup: Cup,
+  settings: Settings,
+  failed: [Point],
+  x: Int,
+  y: Int,
+) {
+  spec request = Request { frame, cup, settings, failed, target: none }
+  spec usual =
+    choose_picks(frame, cup, settings.count, settings.tolerance, settings.spacing, failed)
+
+  claim every i, pick in usual {
+    if request.is_open(x, y, usual[..i]) { not precedes(frame, cup, x, y, pick.x, pick.y) }
+  }
+}
+
+// A target never costs the planner its first pick, or any of that pick's score.
+pub proof fn a_target_costs_no_score(
+  frame: [U128],
+  cup: Cup,
+  settings: Settings,
+  failed: [Point],
+  target: Point,
+) {
+  spec (count, tolerance, spacing) = (settings.count, settings.tolerance, settings.spacing)
+  spec usual = choose_picks(frame, cup, count, tolerance, spacing, failed)
+  spec aimed = choose_picks(frame, cup, count, tolerance, spacing, failed, target)
+
+  claim if usual.is_empty() {
+    aimed.is_empty()
+  } else {
+    aimed.size > 0 and aimed[0].score == usual[0].score
+  }
+
+  pick_rules.what_a_target_changes(Request { frame, cup, settings, failed, target }, aimed, usual)
+}
+
+// The arm never swerves for nothing. It stays on a target that's safe, unless one of the picks that
+// it would get without it scores higher. Any other target changes nothing.
+pub proof fn the_arm_only_swerves_for_a_reason(
+  frame: [U128],
+  cup: Cup,
+  settings: Settings,
+  failed: [Point],
+  target: Point,
+) {
+  spec (count, tolerance, spacing) = (settings.count, settings.tolerance, settings.spacing)
+  spec usual = choose_picks(frame, cup, count, tolerance, spacing, failed)
+  spec aimed = choose_picks(frame, cup, count, tolerance, spacing, failed, target)
+  spec score = flat_count(frame, cup.mask, target.x, target.y)
+  spec is_safe = can_slide(frame, cup, target.x, target.y, :all_directions, tolerance)
+    and every spot in failed { distance(target.x, target.y, spot.x, spot.y) >= spacing }
+
+  claim if count > 0 and is_safe and every pick in usual { pick.score <= score } {
+    aimed.size > 0 and aimed[0].x == target.x and aimed[0].y == target.y
+  } else {
+    aimed == usual
+  }
+
+  request = Request { frame, cup, settings, failed, target }
+  if lies_flat(frame, cup.rim, target.x, target.y) {
+    pick_rules.is_the_most(frame, cup, target.x, target.y, :all_directions, tolerance)
+  }
+
+  prove is_safe == request.is_open(target.x, target.y, [])
+  pick_rules.what_a_target_changes(request, aimed, usual)
+  if not aimed.is_empty() { prove request.is_next(aimed[0], []) }
 }

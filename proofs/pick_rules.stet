@@ -64,3 +64,38 @@ pub proof fn answers_are_safe(request: Request, kept: [Pick]) {
 
   claim are_apart(kept, request.failed, request.settings.spacing)
 }
+
+// How the answer to a request compares with the `usual` one, which has no target.
+pub proof fn what_a_target_changes(request: Request, aimed: [Pick], usual: [Pick]) {
+  spec untargeted = Request { ..request, target: none }
+
+  require request.is_answered_by(aimed), untargeted.is_answered_by(usual)
+
+  claim aimed.is_empty() == usual.is_empty()
+    and (usual.is_empty() or aimed[0].score == usual[0].score)
+  claim if not request.keeps_target() { aimed == usual }
+  claim if request.settings.count > 0 and request.target is some(spot) {
+    request.keeps_target()
+      == (request.is_open(spot.x, spot.y, []) and every pick in usual {
+        pick.score <= flat_count(request.frame, request.cup.mask, spot.x, spot.y)
+      })
+  }
+
+  prove not untargeted.keeps_target()
+  if not usual.is_empty() { prove untargeted.is_next(usual[0], []) }
+  if not aimed.is_empty() { prove request.is_next(aimed[0], []) }
+  prove every i, pick in usual {
+    request.is_open(pick.x, pick.y, [])
+      and pick.score == flat_count(request.frame, request.cup.mask, pick.x, pick.y)
+  } by {
+    prove untargeted.is_next(pick, usual[..i])
+  }
+
+  if not request.keeps_target() {
+    prove every i, pick in usual { request.is_next(pick, usual[..i]) } by {
+      prove untargeted.is_next(pick, usual[..i])
+    }
+
+    only_one_answer(request, aimed, usual)
+  }
+}
