@@ -1,4 +1,5 @@
 // Tries what's claimed of grasps and picks on a planner's frames, without the claims' own terms.
+import random
 import /bench/scenes
 
 test "no grasp leaks or is offered twice, and no point scores more than the first" {
@@ -51,4 +52,44 @@ test "an arm that's two cells off a pick still seals, and a retry goes somewhere
       failed.push(Point { x: pick.x, y: pick.y })
     }
   }
+}
+
+test "on a still carton, camera noise only moves the arm if its pick is unsafe or is beaten" {
+  set_time_limit(120s)
+  var rng = random.new(1), target: Point? = none, stays = 0, swerves = 0
+  cup = Cup.round(16, 2)
+  for _ in 0..30 {
+    frame = List.filled_by(
+      96,
+      y => suction.row_where(x => 30 <= x <= 89 and 20 <= y <= 69 and rng.below(1000) != 0),
+    )
+    usual = choose_picks(frame, cup, 1, 2, 16)[0]
+    first = choose_picks(frame, cup, 1, 2, 16, target: target)[0]
+    expect first.score == usual.score and is_forgiving(frame, cup, first.x, first.y)
+    if target is some(spot) {
+      if is_forgiving(frame, cup, spot.x, spot.y)
+          and score_at(frame, cup, spot.x, spot.y) == usual.score {
+        expect (first.x, first.y) == (spot.x, spot.y)
+        stays += 1
+      } else {
+        expect first == usual
+        swerves += 1
+      }
+    }
+
+    target = Point { x: first.x, y: first.y }
+  }
+
+  expect stays > 0 and swerves > 0
+}
+
+// Whether the cup seals at every offset that's up to two cells from (x, y).
+fn is_forgiving(frame: [U128], cup: Cup, x: Int, y: Int) -> Bool {
+  for near_y in y - 2..=y + 2 {
+    for near_x in x - 2..=x + 2 {
+      if not seal_holds(frame, cup, near_x, near_y) { return false }
+    }
+  }
+
+  true
 }
