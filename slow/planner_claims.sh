@@ -30,7 +30,14 @@ fn best_grasp(frame: [U128], cup: Cup) -> Grasp? {
 }
 
 // The numbers come from the planner's settings, so they may be anything.
-fn next_pick(frame: [U128], cup: Cup, tolerance: Int, spacing: Int, failed: [Point]) -> Pick? {
+fn next_pick(
+  frame: [U128],
+  cup: Cup,
+  tolerance: Int,
+  spacing: Int,
+  failed: [Point],
+  target: Point? = none,
+) -> Pick? {
   claim if tolerance < 0 or spacing < 1 { result is none }
   claim every x: i32, y: i32 {
     if result is some(pick)
@@ -47,7 +54,10 @@ fn next_pick(frame: [U128], cup: Cup, tolerance: Int, spacing: Int, failed: [Poi
   claim never panics
   claim terminates
 
-  picks = suction.choose_picks(frame, cup, 1, tolerance, spacing, failed) catch _ { return none }
+  picks = suction.choose_picks(frame, cup, 1, tolerance, spacing, failed, target) catch _ {
+    return none
+  }
+
   picks.first()
 }
 
@@ -106,6 +116,9 @@ fn main() -> u8 {
     if not is_flawless(frame, cup, best.x, best.y) { return 1 }
     if next_pick(frame, cup, tolerance: 0, spacing: 1, failed: []) is none { return 1 }
     if next_pick(frame, cup, tolerance: 0, spacing: 0, failed: []) is not none { return 1 }
+
+    kept = next_pick(frame, cup, 0, 1, [], target: Point { x: best.x, y: best.y }) else return 1
+    if kept.x != best.x or kept.y != best.y { return 1 }
   }
 
   0
