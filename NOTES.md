@@ -6,7 +6,8 @@
   is below the tolerance, which breaks rule 8, or one that's closer than the spacing to a failed
   spot, which breaks rule 9. The ticket doesn't name those rules and none of its cases breaks them,
   so they win, and such a target is ignored. The cost is that the arm still swerves when a stray cell
-  cuts the target's margin below the tolerance.
+  cuts the target's margin below the tolerance. On the ticket's noisy carton with a tolerance of 2,
+  that's 1 pair of frames in 10.
 
 ## Rules that must always hold
 1. The arm is never offered a point where a rim cell is on a cell that isn't flat.

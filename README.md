@@ -30,7 +30,7 @@ cells inside it. A grasp's `x` and `y` say where the top left corner of the cup'
 | Call | What it does |
 |-|-|
 | `scan(frame, cup)` | Returns every grasp that seals, best first. Ties go from top to bottom, and then from left to right. |
-| `choose_picks(frame, cup, count, tolerance, spacing, failed)` | Returns a few seals that are safe and well apart. See [Picks](#picks). |
+| `choose_picks(frame, cup, count, tolerance, spacing, failed, target)` | Returns a few seals that are safe and well apart. See [Picks](#picks). |
 | `seal_holds(frame, cup, x, y)` | Says whether every rim cell is on a flat cell. |
 | `score_at(frame, cup, x, y)` | Returns the score there, or none if the seal wouldn't hold. |
 | `Cup.new(rim, inside)` | Makes a cup from two lists of rows. It fails if their heights differ, or there's no rim. |
@@ -62,7 +62,8 @@ fn main() -> u8 {
 
   (count, tolerance, spacing) = (5, 2, 16)
   failed = [Point { x: 36, y: 37 }]  // A lift with this cup has already failed here.
-  picks = suction.choose_picks(carton, cup, count, tolerance, spacing, failed) catch e {
+  target = Point { x: 60, y: 40 }  // The arm is on its way to the last frame's first pick.
+  picks = suction.choose_picks(carton, cup, count, tolerance, spacing, failed, target) catch e {
     Log.line("can't use the planner's settings: {e}")
     return 1
   }
@@ -75,8 +76,9 @@ fn main() -> u8 {
 }
 ```
 ```text
-column 52, row 37: score 208, margin 17
-column 68, row 37: score 208, margin 6
+column 60, row 40: score 208, margin 14
+column 52, row 24: score 208, margin 4
+column 68, row 24: score 208, margin 4
 ```
 
 | Argument | Meaning | Range |
@@ -85,6 +87,7 @@ column 68, row 37: score 208, margin 6
 | `tolerance` | How many cells off the arm may land. | 0 or more |
 | `spacing` | The least distance from a pick to another, or to a failed spot. | 1 or more |
 | `failed` | The offsets where a lift with this cup has failed. It can be left out. | Any, even far outside the frame |
+| `target` | The offset that the arm is already heading for. It can be left out, or be `none`. See [The target](#the-target). | The same |
 
 A number that's below its range makes the call fail with a `PickError`, which says which one it was.
 
@@ -101,6 +104,20 @@ and down. That finds the middle of a long carton.
    and the spacing are never relaxed to fill it.
 
 A pick's `x`, `y` and `score` are the scan's. Failed spots change no score, margin or play.
+
+### The target
+A little camera noise changes the first pick on nearly every frame. To keep the arm from swerving,
+pass the offset that it's heading for as the `target`. That's the first pick if all of these hold,
+even if other seals have more margin or more play:
+- It still seals, and its margin is at least the tolerance.
+- It's at least the spacing from every failed spot.
+- None of the picks that the call would give without it scores higher.
+
+It's returned with its score and margin on this frame, and counts toward `count`. The other picks are
+then chosen as above, with the target as a pick that's been kept.
+
+Any other target is ignored. It blocks nothing and is never an error, so the list is just what it
+would be without one. To tell whether the target was kept, compare it with the first pick.
 
 ## Speed
 The scan tests the rim against 32 rows of offsets at once, and leaves them as soon as none is left.
@@ -138,9 +155,12 @@ half as fast as the one above.
 | Wholly flat, with 480 rows | 5 | 1.5 ms |
 | The same | All 52,545 | 37 ms |
 
+A target makes no measurable difference to the time.
+
 A program's first few calls take up to three times as long. Besides the scan's list, a call needs
 about 3 KB for each row of a frame that has any seal. test/picks_speed.stet fails if five picks from
-the flat frame take longer than `score_at` on each offset, so it too only notices a large slowdown.
+the flat frame, with a target or without, take longer than `score_at` on each offset. So it too only
+notices a large slowdown.
 
 ## What's proved
 These hold for every frame and every cup. rules.stet and pick_rules.stet state the terms cell by
@@ -157,10 +177,14 @@ cell, and proved.stet states what must never happen to a planner.
 - `score_at` gives the number of flat cells under the mask, and no other cell can change it.
 - `scan`, `seal_holds` and `score_at` never panic, and `scan` always ends.
 
-**Picking.** These are proved of the tuned code that `choose_picks` runs, for any numbers and failed
-spots.
-- The picks are exactly those of testing each offset in turn (plain_picks.stet). Each is the best
-  seal that the tolerance and the spacing still allow, and the list is only short if none is left.
+**Picking.** These are proved of the tuned code that `choose_picks` runs, for any numbers, failed
+spots and target.
+- The picks are exactly those of testing each offset in turn (plain_picks.stet). Apart from a target
+  that's kept, each is the best seal that the tolerance and the spacing still allow. The list is only
+  short if none is left.
+- Unless the count is 0, the target is the first pick whenever the conditions above hold. Otherwise
+  the list is the same as without it.
+- A target never changes the first pick's score, or whether there is a first pick.
 - An arm that lands within the tolerance of a pick, in any direction, gets a seal.
 - No pick is closer than the spacing to another pick or to a failed spot.
 - Each pick is one of the scan's points, with its score. The seal holds everywhere within its
