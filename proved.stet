@@ -267,7 +267,7 @@ pub proof fn the_arm_only_swerves_for_a_reason(
     pick_rules.is_the_most(frame, cup, target.x, target.y, :all_directions, tolerance)
   }
 
+  // This ties the planner's idea of safe to the rules' terms.
   prove is_safe == request.is_open(target.x, target.y, [])
   pick_rules.what_a_target_changes(request, aimed, usual)
-  if not aimed.is_empty() { prove request.is_next(aimed[0], []) }
 }

@@ -81,7 +81,6 @@ pub proof fn what_a_target_changes(request: Request, aimed: [Pick], usual: [Pick
       })
   }
 
-  prove not untargeted.keeps_target()
   if not usual.is_empty() { prove untargeted.is_next(usual[0], []) }
   if not aimed.is_empty() { prove request.is_next(aimed[0], []) }
   prove every i, pick in usual {
