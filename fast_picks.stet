@@ -79,8 +79,12 @@ fn choose_on(map: SealMap, settings: Settings, failed: [Point], target: Point?) 
     map.top + clear.size,
   )
   if count > 0 and aimed is some(seal) and first is some(front) and seal.score >= front.score {
+    // It's kept like any pick, so the same two lemmas show that the list and `clear` stay right.
+    proof pick_rules.can_keep(request, kept, seal.pick())
     kept.push(seal.pick())
+    spec clear_before = clear
     remove_near(edit clear, seal.x - map.left, seal.y - map.top, spacing)
+    proof a_pick_is_cleared(map, request, [], seal.pick(), clear_before, clear)
   }
 
   while kept.size < count {
