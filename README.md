@@ -166,24 +166,30 @@ notices a large slowdown.
 These hold for every frame and every cup. rules.stet and pick_rules.stet state the terms cell by
 cell, and proved.stet states what must never happen to a planner.
 
+Throughout, a seal only means that every rim cell is on a flat cell. A tear that's wholly inside the
+rim just lowers the score, and a crack can pass through a gap in a rim that you made yourself.
+
 **Scanning.** These are proved of the tuned code that `scan` runs.
 - `scan` gives exactly the offsets, scores and order of testing each offset in turn (plain.stet).
 - It offers every point where a seal holds, once each, and no others. So no rim cell is ever over an
   edge, or on a cell that isn't flat.
-- It never offers a round cup where a crack runs in under the cup from outside, straight or slanted.
-- Its points are in the order above, so the first is the best. Their scores are `score_at`'s.
+- With a cup from `Cup.round`, it never offers a point where a crack runs in under the cup from
+  outside, straight or slanted.
+- The highest score comes first, and ties go from top to bottom and then from left to right. Each
+  score is the one that `score_at` gives.
 - `seal_holds` is true exactly when every rim cell is on a flat cell inside the frame, so nothing
   wraps.
-- `score_at` gives the number of flat cells under the mask, and no other cell can change it.
+- Where a seal holds, `score_at` gives the number of flat cells under the mask, and no other cell can
+  change it. Elsewhere it gives none.
 - `scan`, `seal_holds` and `score_at` never panic, and `scan` always ends.
 
 **Picking.** These are proved of the tuned code that `choose_picks` runs, for any numbers, failed
 spots and target.
 - The picks are exactly those of testing each offset in turn (plain_picks.stet). Apart from a target
-  that's kept, each is the best seal that the tolerance and the spacing still allow. The list is only
-  short if none is left.
-- Unless the count is 0, the target is the first pick whenever the conditions above hold. Otherwise
-  the list is the same as without it.
+  that's kept, each is the best seal that the tolerance and the spacing still allow. There are
+  `count` of them, or fewer only if no such seal is left.
+- A target that meets [the three conditions](#the-target) is the first pick, unless the count is 0.
+  Any other target leaves the list just as it would be without one.
 - A target never changes the first pick's score, or whether there is a first pick.
 - An arm that lands within the tolerance of a pick, in any direction, gets a seal.
 - No pick is closer than the spacing to another pick or to a failed spot.
@@ -195,7 +201,7 @@ spots and target.
 **Making frames and cups.** None of these calls can panic either, unless `row_where`'s argument
 does, or `Cup.round` is passed a size that's out of range.
 - `row_where` puts each column's answer in that column's bit. That's proved for a function that
-  looks its answers up in a table, whatever the table holds.
+  looks its answers up in any table. One that changes something as it goes is only tested.
 - `parse_frame` and `Cup.parse` give a row for each line, and put each symbol in its own cell. They
   accept just the drawings whose lines fit and whose symbols are known, though a cup also needs a
   rim.
@@ -219,7 +225,6 @@ caller proves it. No other rule rests on a check at run time.
   their guards are only ruled out by this package's claims. It can put `claim never panics` on its
   own function instead, as slow/planner_claims.sh does. That script takes over a minute, so
   `stet test` leaves it out. Run it from this folder after changing a claim.
-- `row_where` with a function that changes something as it goes is only tested.
 - The wording of the errors' messages is only tested.
 
 The tests also compare `scan` and `choose_picks` with a separate model that uses no bit operations,
