@@ -1,5 +1,41 @@
 # Reviews
 
+## 2027-01-07, at e247453
+**No bug was found.** This review looked where the one below didn't, and its two choices still stand.
+
+### For the owner to decide
+**With a target, the arm swerves less often, but still in 3 pairs of frames in 10.** That follows the
+ticket and NOTES.md, and shows what the first choice below costs. The input was 10,000 frames of the
+ticket's carton with one stray cell in 1,000, `Cup.round(16, 2)`, count 1 and spacing 16. Each frame's
+target was the last pick. A move was 15 to 18 cells on average, where the ticket reports 11 without
+a target.
+
+| Tolerance | The pick moved | The target leaked | It scored less | Only its margin was too small |
+|-:|-:|-:|-:|-:|
+| 0 | 19% | 10% | 9% | 0% |
+| 2 | 30% | 9% | 10% | 11% |
+| 5 | 47% | 9% | 9% | 28% |
+
+### What was tried
+- **Answers.** An importer matched a new cell-by-cell model on 4,500 frames and cups, with 18,772
+  calls for picks. Each frame was a slice of a longer list, often between flat rows that mustn't be
+  read. The cups included grippers with several rings. Picks were fed back as failed spots and targets.
+- **A processor without AVX2.** With AVX hidden from that program under gdb, the older versions of
+  the vector code ran, and gave the same answers on all 4,500.
+- **Other builds.** A release, `--min`, `--debug`, `--no-avx512`, WASI and JavaScript each gave the
+  same answers on 1,500 of them. A release for arm64 builds, but there was nothing to run it on.
+  `stet release --verify` needs a tool that wasn't installed.
+- **Memory and time.** Memory didn't grow from 1,000 calls to 200,000, with refused ones among them.
+  Picks from 100,000 rows took 3 KB a row, as README.md says. Five picks from the flat frame of 480
+  rows took at most 2.3 ms, with cups of 1 to 128 cells across and spacings of 1 to 1,000.
+- **Callers.** Importers were released that use `must only panic explicitly`, compute picks in a
+  `const`, or call from `parallel.map`. One can't change a cup's rows, or build a cup with braces.
+  A wrapper for Python gave the ticket's first case from four threads, with stacks down to 128 KB. It
+  needs types of its own, since `Point` can't be exported.
+- **Shipping.** `stet release --fresh`, `stet publish` and an importer's `stet prove deps` pass.
+  Publishing warns that there's no LICENSE, and that some tests won't run for users, since they
+  import /bench/scenes.
+
 ## 2027-01-07, at df7e217
 **No bug was found.**
 
