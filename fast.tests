@@ -1,8 +1,6 @@
 // Compares the fast scan with the plain one, on inputs that are too large for the model.
 import sim
-import /bench/scenes
-
-fn stretch(start: Int, length: Int) -> U128 { u128.max_value.shr(128 - length).shl(start) }
+import ./bench/scenes { stretch }
 
 // A flat frame with holes, of which most are single cells.
 fn any_frame(height: Int) -> List<U128> {

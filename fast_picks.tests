@@ -1,6 +1,6 @@
 // Compares the fast choice of picks with the plain one, on frames that are too large for the model.
 import ./plain_picks
-import /bench/scenes
+import ./bench/scenes
 
 test "a planner's frames, as one lift after another fails" {
   set_time_limit(120s)

@@ -1,6 +1,17 @@
 // Tries what's claimed of grasps and picks on a planner's frames, without the claims' own terms.
 import random
-import /bench/scenes
+import ./bench/scenes
+
+// Whether the cup seals at every offset that's up to two cells from (x, y).
+fn is_forgiving(frame: [U128], cup: Cup, x: Int, y: Int) -> Bool {
+  for near_y in y - 2..=y + 2 {
+    for near_x in x - 2..=x + 2 {
+      if not seal_holds(frame, cup, near_x, near_y) { return false }
+    }
+  }
+
+  true
+}
 
 test "no grasp leaks or is offered twice, and no point scores more than the first" {
   set_time_limit(120s)
@@ -44,10 +55,7 @@ test "an arm that's two cells off a pick still seals, and a retry goes somewhere
     picks = choose_picks(frame, cup, 3, 2, 16, failed)
     expect not picks.is_empty()
     for pick in picks {
-      for y in pick.y - 2..=pick.y + 2 {
-        for x in pick.x - 2..=pick.x + 2 { expect seal_holds(frame, cup, x, y) }
-      }
-
+      expect is_forgiving(frame, cup, pick.x, pick.y)
       expect failed.all(spot => (spot.x - pick.x).abs() >= 16 or (spot.y - pick.y).abs() >= 16)
       failed.push(Point { x: pick.x, y: pick.y })
     }
@@ -59,10 +67,7 @@ test "on a still carton, camera noise only moves the arm if its pick is unsafe o
   var rng = random.new(1), target: Point? = none, stays = 0, swerves = 0
   cup = Cup.round(16, 2)
   for _ in 0..30 {
-    frame = List.filled_by(
-      96,
-      y => suction.row_where(x => 30 <= x <= 89 and 20 <= y <= 69 and rng.below(1000) != 0),
-    )
+    frame = scenes.carton_with((_, _) => rng.below(1000) == 0)
     usual = choose_picks(frame, cup, 1, 2, 16)[0]
     first = choose_picks(frame, cup, 1, 2, 16, target: target)[0]
     expect first.score == usual.score and is_forgiving(frame, cup, first.x, first.y)
@@ -81,15 +86,4 @@ test "on a still carton, camera noise only moves the arm if its pick is unsafe o
   }
 
   expect stays > 0 and swerves > 0
-}
-
-// Whether the cup seals at every offset that's up to two cells from (x, y).
-fn is_forgiving(frame: [U128], cup: Cup, x: Int, y: Int) -> Bool {
-  for near_y in y - 2..=y + 2 {
-    for near_x in x - 2..=x + 2 {
-      if not seal_holds(frame, cup, near_x, near_y) { return false }
-    }
-  }
-
-  true
 }

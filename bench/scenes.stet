@@ -1,8 +1,9 @@
-// Makes the frames that a planner's camera sees, and the cups that it tries on them.
+// Makes the frames that a planner's camera sees, and the cups that it tries on them. The tests
+// share these with the benchmarks.
 
 import random { Rng }
-import suction { Cup, row_width }
 import u128 { U128 }
+import ../suction { Cup, row_width }
 
 pub fn cups() -> List<Cup> { [Cup.round(8, 1), Cup.round(16, 2), Cup.round(32, 3)] }
 
@@ -13,7 +14,7 @@ pub fn stream(count: Size) -> List<List<U128>> {
     height = between(edit rng, 96, 480)
     match i % 10 {
       2 | 7 => speckled(edit rng, height, broken_one_in: 4)
-      5 => carton(edit rng, height)
+      5 => large_carton(edit rng, height)
       else => tote(edit rng, height)
     }
   })
@@ -23,8 +24,20 @@ pub fn speckled(edit rng: Rng, height: Size, broken_one_in: Int) -> List<U128> {
   List.filled_by(height, _ => suction.row_where(_ => rng.below(broken_one_in) != 0))
 }
 
+// The carton of the cases that were worked out by hand. `is_broken` is only asked about its cells.
+pub fn carton_with(is_broken: fn(Int, Int) -> Bool) -> List<U128> {
+  List.filled_by(96, y => {
+    suction.row_where(x => 30 <= x <= 89 and 20 <= y <= 69 and not is_broken(x, y))
+  })
+}
+
+// A row with one run of cells, which is cut short if it reaches the row's end.
+pub fn stretch(start: Int, length: Int) -> U128 {
+  u128.max_value.shr(row_width - length).shl(start)
+}
+
 // The carton fills the frame, but for a narrow margin.
-fn carton(edit rng: Rng, height: Size) -> List<U128> {
+fn large_carton(edit rng: Rng, height: Size) -> List<U128> {
   var frame = List.filled(height, u128.zero)
   margin = between(edit rng, 1, 6)
   paint(edit frame, margin, margin, row_width - 2 * margin, height - 2 * margin, is_flat: true)
@@ -74,7 +87,7 @@ fn add_strays(edit rng: Rng, edit frame: [U128], one_in: Int) {
 }
 
 fn paint(edit frame: [U128], left: Int, top: Int, width: Int, height: Int, is_flat: Bool) {
-  cells = u128.max_value.shr(row_width - width).shl(left)
+  cells = stretch(left, width)
   for edit row in frame[top..top + height] {
     row = if is_flat { row.bit_or(cells) } else { row.bit_and(cells.bit_not()) }
   }

@@ -54,7 +54,7 @@ fn any_cup(edit rng: Rng) -> Cup {
 
 fn any_run(edit rng: Rng) -> U128 {
   length = 1 + rng.below(one_of(edit rng, [1, 8, row_width]))
-  u128.max_value.shr(row_width - length).shl(rng.below(row_width))
+  scenes.stretch(rng.below(row_width), length)
 }
 
 fn one_of(edit rng: Rng, choices: [Int]) -> Int { choices[rng.below(choices.size)] }

@@ -1,15 +1,17 @@
 // Chooses picks as a planner would, on frames whose answers were worked out by hand.
 import suction { Cup, Grasp, Pick, PickError, Point, choose_picks }
 import u128 { U128 }
+import ../bench/scenes { carton_with }
 
 fn frame_where(height: Size, is_flat: fn(Int, Int) -> Bool) -> List<U128> {
   List.filled_by(height, y => suction.row_where(x => is_flat(x, y)))
 }
 
 fn pick(x: Int, y: Int, score: Int, margin: Int) -> Pick { Pick { x, y, score, margin } }
+fn at(x: Int, y: Int) -> Point { Point { x, y } }
 
 fn large_cup() -> Cup { Cup.round(diameter: 16, rim_width: 2) }
-fn carton() -> List<U128> { frame_where(96, (x, y) => 30 <= x <= 89 and 20 <= y <= 69) }
+fn carton() -> List<U128> { carton_with((_, _) => false) }
 
 fn carton_picks(
   count: Int,
@@ -18,6 +20,12 @@ fn carton_picks(
   target: Point? = none,
 ) -> List<Pick> {
   choose_picks(carton(), large_cup(), count, tolerance, spacing: 16, failed: failed, target: target)
+}
+
+// The carton's first pick, when one of its cells isn't flat.
+fn dented_carton_pick(dent: Point, tolerance: Int, target: Point?) -> List<Pick> {
+  frame = carton_with((x, y) => at(x, y) == dent)
+  choose_picks(frame, large_cup(), count: 1, tolerance: tolerance, spacing: 16, target: target)
 }
 
 test "a carton's middle comes first, and the tolerance is never relaxed to fill the list" {
@@ -33,12 +41,10 @@ test "a carton's middle comes first, and the tolerance is never relaxed to fill 
 
 test "picks keep their distance from a failed spot, which changes no margin" {
   set_time_limit(120s)
-  expect carton_picks(2, 2, [Point { x: 52, y: 37 }])
-    == [pick(36, 37, 208, 6), pick(68, 37, 208, 6)]
-  expect carton_picks(1, 2, [Point { x: 37, y: 37 }]) == [pick(53, 37, 208, 17)]
-  expect carton_picks(1, 2, [Point { x: 36, y: 37 }]) == [pick(52, 37, 208, 17)]
-  expect carton_picks(1, 2, [Point { x: Int.max_value(), y: Int.min_value() }])
-    == [pick(52, 37, 208, 17)]
+  expect carton_picks(2, 2, [at(52, 37)]) == [pick(36, 37, 208, 6), pick(68, 37, 208, 6)]
+  expect carton_picks(1, 2, [at(37, 37)]) == [pick(53, 37, 208, 17)]
+  expect carton_picks(1, 2, [at(36, 37)]) == [pick(52, 37, 208, 17)]
+  expect carton_picks(1, 2, [at(Int.max_value(), Int.min_value())]) == [pick(52, 37, 208, 17)]
 }
 
 test "a long carton is picked by its middle first" {
@@ -102,11 +108,10 @@ test "the largest numbers are allowed, and distances are exact however far out a
   (frame, cup, most) = (suction.parse_frame("###"), Cup.parse("#"), Int.max_value())
   expect choose_picks(frame, cup, most, tolerance: most, spacing: 1) == []
   expect choose_picks(frame, cup, most, tolerance: 0, spacing: most) == [pick(1, 0, 1, 0)]
-  expect choose_picks(frame, cup, most, 0, most, [Point { x: most, y: 0 }]) == [pick(0, 0, 1, 0)]
-  expect choose_picks(frame, cup, most, 0, most, [Point { x: 2 - most, y: 0 }])
-    == [pick(2, 0, 1, 0)]
-  expect choose_picks(frame, cup, most, 0, most, [Point { x: 0, y: -most }]) == [pick(1, 0, 1, 0)]
-  expect choose_picks(frame, cup, most, 0, most, [Point { x: 0, y: 1 - most }]) == []
+  expect choose_picks(frame, cup, most, 0, most, [at(most, 0)]) == [pick(0, 0, 1, 0)]
+  expect choose_picks(frame, cup, most, 0, most, [at(2 - most, 0)]) == [pick(2, 0, 1, 0)]
+  expect choose_picks(frame, cup, most, 0, most, [at(0, -most)]) == [pick(1, 0, 1, 0)]
+  expect choose_picks(frame, cup, most, 0, most, [at(0, 1 - most)]) == []
 }
 
 test "a wholly flat frame is picked in its middle, and has a pick for each of the scan's points" {
@@ -119,14 +124,6 @@ test "a wholly flat frame is picked in its middle, and has a pick for each of th
   points = picks.map(each_pick => Grasp { x: each_pick.x, y: each_pick.y, score: each_pick.score })
   expect picks.size == 52_545
   expect points.sorted_by(point => (point.y, point.x)) == suction.scan(frame, large_cup())
-}
-
-fn at(x: Int, y: Int) -> Point { Point { x, y } }
-
-// The carton's first pick, when one of its cells isn't flat.
-fn dented_carton_pick(dent: Point, tolerance: Int, target: Point?) -> List<Pick> {
-  frame = frame_where(96, (x, y) => 30 <= x <= 89 and 20 <= y <= 69 and at(x, y) != dent)
-  choose_picks(frame, large_cup(), count: 1, tolerance: tolerance, spacing: 16, target: target)
 }
 
 test "a target that scores as well as any pick comes first, and counts toward the count" {
