@@ -2,9 +2,10 @@
 // open ones. vector_code.sh also runs this without AVX-512.
 
 import random { Rng }
-import suction { Cup, Grasp, row_width }
+import suction { Cup, row_width }
 import u128 { U128 }
-import /bench/scenes
+import ../bench/baseline
+import ../bench/scenes
 
 fn main() -> u8 {
   var rng = random.new(1), with_grasps = 0
@@ -14,7 +15,7 @@ fn main() -> u8 {
     broken_one_in = one_of(edit rng, [2, 30, 300, 30_000])
     frame = scenes.speckled(edit rng, height, broken_one_in)
     grasps = suction.scan(frame, cup)
-    if grasps != one_at_a_time(frame, cup) {
+    if grasps != baseline.one_at_a_time_from(frame, cup, -row_width, -cup.rim.size) {
       Log.line("the scan differs from score_at in trial {trial}")
       return 1
     }
@@ -25,18 +26,6 @@ fn main() -> u8 {
   if with_grasps >= 500 { return 0 }
   Log.line("only {with_grasps} trials had any grasps to compare")
   1
-}
-
-fn one_at_a_time(frame: [U128], cup: Cup) -> List<Grasp> {
-  var grasps = List<Grasp>()
-  for y in -cup.rim.size..frame.size {
-    for x in -row_width..row_width {
-      if suction.score_at(frame, cup, x, y) is some(score) { grasps.push(Grasp { x, y, score }) }
-    }
-  }
-
-  grasps.sort_by_int(grasp => -grasp.score)
-  grasps
 }
 
 // The heights are on both sides of those at which flaws are counted in another way.
