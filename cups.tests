@@ -20,6 +20,11 @@ test "a cup needs a rim, and an inside of the same height" {
     == "the cup's rim and its inside have different numbers of rows"
 }
 
+test "a cup's other faults are reported ahead of its lack of a rim" {
+  expect Cup.new([u128.zero], [u128.zero; 2]) fails :heights_differ
+  expect Cup.parse("oo\nx") fails :unknown_symbol(1, 0)
+}
+
 test "round cups" {
   expect Cup.round(1, 1) == Cup.parse("#")
   expect Cup.round(4, 2) == Cup.parse(".##.\n####\n####\n.##.")
@@ -74,4 +79,12 @@ test "a round cup of any size has no gap in its rim, at a side or at a corner" {
       }
     }
   }
+}
+
+test "a round cup is all rim once its rim reaches the middle" {
+  (diameter, rim_width, in_all, inside) =
+    each((128, 63, 12_892, 4), (128, 64, 12_892, 0), (5, 3, 21, 0), (5, 128, 21, 0))
+  cup = Cup.round(diameter, rim_width)
+  expect cup.best_score() == in_all
+  expect cup.rim.sum(row => row.count_ones()) == in_all - inside
 }

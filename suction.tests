@@ -19,6 +19,11 @@ test "a drawing is refused if it's too wide or has an unknown symbol" {
   expect "{DrawingError.unknown_symbol(1, 2)}" == "row 1 has an unknown symbol in column 2"
 }
 
+test "the first line with a fault is reported, and for an unknown symbol before its width" {
+  expect parse_frame("#".repeat(129) + "x") fails :unknown_symbol(0, 129)
+  expect parse_frame("#".repeat(129) + "\nx") fails :too_wide(0)
+}
+
 const ring = ".#.\n#o#\n.#."
 
 test "one broken cell under the rim breaks the seal, and one inside it costs a point" {

@@ -205,3 +205,43 @@ test "a seal that can't be picked doesn't beat the target" {
   expect choose_picks(frame, cup, 1, 1, 8, target: at(21, 1)) == [pick(21, 1, 51, 1)]
   expect choose_picks(frame, cup, 1, 0, 8, [at(40, 1)], target: at(21, 1)) == [pick(21, 1, 51, 1)]
 }
+
+test "a larger tolerance drops a target that a smaller one keeps" {
+  set_time_limit(120s)
+  expect dented_carton_pick(at(69, 45), 2, target: at(52, 37)) == [pick(41, 37, 208, 11)]
+  expect dented_carton_pick(at(69, 45), 1, target: at(52, 37)) == [pick(52, 37, 208, 1)]
+}
+
+test "a target that's just the spacing from a failed spot is kept, even if that's listed twice" {
+  set_time_limit(120s)
+  failed = List.filled(each(1, 2), at(40, 37))
+  expect choose_picks(carton(), large_cup(), 1, 2, 16, failed, at(52, 37))
+    == [pick(56, 37, 208, 17)]
+  expect choose_picks(carton(), large_cup(), 1, 2, 12, failed, at(52, 37))
+    == [pick(52, 37, 208, 17)]
+}
+
+test "a tear that's wholly inside the rim only lowers the score, which drops the target" {
+  torn = carton_with((x, y) => 55 <= x <= 64 and y == 45)
+  expect suction.score_at(torn, large_cup(), 52, 37) == 198
+  expect choose_picks(torn, large_cup(), 2, 2, 16, target: at(52, 37))
+    == [pick(39, 25, 208, 5), pick(65, 25, 208, 5)]
+}
+
+test "a parcel's seals can straddle the middle of a row, and two of the scan's bands" {
+  set_time_limit(120s)
+  frame = frame_where(600, (x, y) => 56 <= x <= 85 and 504 <= y <= 533)
+  expect suction.scan(frame, large_cup()).size == 225
+  expect choose_picks(frame, large_cup(), 3, 1, 6)
+    == [pick(63, 511, 208, 7), pick(63, 505, 208, 1), pick(57, 511, 208, 1)]
+  expect choose_picks(frame, large_cup(), 3, 1, 6, target: at(64, 512))
+    == [pick(64, 512, 208, 6), pick(63, 506, 208, 2), pick(58, 512, 208, 2)]
+}
+
+test "a target can leave room for more picks than there are without it" {
+  frame = frame_where(5, (x, y) => x <= 5 and (x, y) != (2, 2))
+  cup = Cup.parse("..#\n.o.\n#..")
+  expect choose_picks(frame, cup, 3, 0, 2) == [pick(2, 1, 3, 0), pick(0, 0, 3, 0)]
+  expect choose_picks(frame, cup, 3, 0, 2, target: at(3, 2))
+    == [pick(3, 2, 3, 0), pick(0, 0, 3, 0), pick(3, 0, 3, 0)]
+}
