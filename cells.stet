@@ -15,6 +15,11 @@ pub spec fn is_set(row: U128, column: Int) -> Bool {
   has_bit(row.low, column) or has_bit(row.high, column - 64)
 }
 
+// Whether the cell in column x of row y is set. Those outside the rows never are.
+pub spec fn is_set_at(rows: [U128], x: Int, y: Int) -> Bool {
+  0 <= x < row_width and 0 <= y < rows.size and is_set(rows[y], x)
+}
+
 pub inline fn has(row: U128, column: Column) -> Bool {
   claim result == is_set(row, column)
 

@@ -3,10 +3,9 @@
 part proofs/clearance
 
 import u128 { U128 }
-import ./cells { Column, is_set, row_width }
+import ./cells { Column, is_set, is_set_at, row_width }
 import ./pick_rules { columns_in, rows_in }
 import ./picks { Way }
-import ./rules { is_flat }
 
 // A number for each cell of some rows.
 type Counts = List<[Size; row_width]>
@@ -27,7 +26,7 @@ pub spec fn is_set_within(rows: [U128], x: Int, y: Int, way: Way, steps: Int) ->
 
   every near_y in y - rows_in(way, steps)..=y + rows_in(way, steps) {
     every near_x in x - columns_in(way, steps)..=x + columns_in(way, steps) {
-      is_flat(rows, near_x, near_y)
+      is_set_at(rows, near_x, near_y)
     }
   }
 }
@@ -77,17 +76,17 @@ inline fn steps_across(rows: [U128], x: Column, y: Size) -> Int {
 fn margins_of(rows: [U128]) -> List<[u8; row_width]> {
   claim result.size == rows.size and has_margins(rows, result, row_width)
 
-  var margins = List.filled(rows.size, [u8(0); row_width]), left = copy rows
+  var margins = List.filled(rows.size, [u8(0); row_width]), core = copy rows
   for margin in 0..row_width {
-    // The cells that are left have at least this margin, and the others have been given theirs.
-    invariant is_core(rows, left, margin) and has_margins(rows, margins, margin)
+    // The core's cells have at least this margin, and the others have been given theirs.
+    invariant is_core(rows, core, margin) and has_margins(rows, margins, margin)
 
-    if left.all(row => row == u128.zero) { break }
+    if core.all(row => row == u128.zero) { break }
 
-    inner = peeled(left)
-    proof peeling_takes_a_step(rows, left, inner, margin)
-    mark(edit margins, left, inner, u8(margin))
-    left = inner
+    inner = peeled(core)
+    proof peeling_takes_a_step(rows, core, inner, margin)
+    mark(edit margins, core, inner, u8(margin))
+    core = inner
   }
 
   margins

@@ -9,13 +9,13 @@ import ./cups { Cup, cell_count }
 import ./flaws { Inside, is_inside_of }
 import ./halves { Halves }
 import ./patches {
-  Offset, Patch, band_height, can_add, is_in_rank, is_sound, offers, outranks, ties_are_in_order,
+  FrameRow, Patch, band_height, can_add, is_in_rank, is_sound, offers, outranks, ties_are_in_order,
 }
 import ./plain
 import ./queue { Queue, Top }
 import ./ranking { Grasp, is_ranked }
 import ./rules { all_seal, has_every_seal, has_offset, lies_flat }
-import ./search { Search, Spot, place_of, x_of, y_of }
+import ./search { PlaceIndex, Search, place_of, x_of, y_of }
 import ./stencil { Block, Step, block_height, is_stencil_of, passes, stays_above, stencil_of }
 
 // Finds where the rim lies flat, and then where the inside does too. Only the seals that are left
@@ -86,7 +86,7 @@ inline fn scan_block(
   inside_stencil: [Step],
   inside: Inside,
   band: Halves,
-  band_y: Offset,
+  band_y: FrameRow,
   top: Top,
   edit flawless: List<Patch>,
   edit flawed: List<Patch>,
@@ -111,15 +111,15 @@ inline fn scan_block(
   sealed.remove(whole)
 
   // Now `whole` has the block's flawless seals, and `sealed` has the others.
-  prove every spot: Spot {
-    if y <= y_of(spot) < y + block_height {
-      whole.has(place_of(spot), y_of(spot) - y) == is_wanted(search, false, spot)
+  prove every index: PlaceIndex {
+    if y <= y_of(index) < y + block_height {
+      whole.has(place_of(index), y_of(index) - y) == is_wanted(search, false, index)
     }
   }
 
-  prove every spot: Spot {
-    if y <= y_of(spot) < y + block_height {
-      sealed.has(place_of(spot), y_of(spot) - y) == is_wanted(search, true, spot)
+  prove every index: PlaceIndex {
+    if y <= y_of(index) < y + block_height {
+      sealed.has(place_of(index), y_of(index) - y) == is_wanted(search, true, index)
     }
   }
 
@@ -135,8 +135,8 @@ inline fn add_flawless(seals: Queue, edit found: List<Patch>, search: ProofOnly<
   var rest = copy seals
   while not rest.is_empty() {
     invariant rest.origin() == seals.origin() and has_found(found, search, false, rest.position())
-    invariant every spot: Spot {
-      rest.has(spot) == (seals.has(spot) and spot >= rest.position())
+    invariant every index: PlaceIndex {
+      rest.has(index) == (seals.has(index) and index >= rest.position())
     }
 
     decreases rest.origin() + row_width * block_height - rest.position()
@@ -161,8 +161,8 @@ inline fn add_flawed(seals: Queue, inside: Inside, band: Halves, edit found: Lis
     invariant rest.band_y == seals.band_y
       and rest.top == seals.top
       and has_found(found, search, true, rest.position())
-    invariant every spot: Spot {
-      rest.has(spot) == (seals.has(spot) and spot >= rest.position())
+    invariant every index: PlaceIndex {
+      rest.has(index) == (seals.has(index) and index >= rest.position())
     }
 
     decreases rest.origin() + row_width * block_height - rest.position()

@@ -10,7 +10,7 @@ import ./cups { Cup, cell_count }
 import ./halves { Halves }
 import ./patches { Patch, can_add, first_run, is_sound, offers }
 import ./rules { flat_count, flat_count_in_row, is_flat, lies_flat, row_or_blank }
-import ./search { Search, Spot, x_of, y_of }
+import ./search { PlaceIndex, Search, x_of, y_of }
 
 // The number of rows that are counted together. Up to this many are read past a cup's last one.
 pub const rows_at_once = 16
@@ -86,8 +86,8 @@ pub inline fn Inside.split_by_flaws(self, patch: Patch, band: Halves, edit parts
   var rest = patch
   while rest.places != 0 {
     invariant is_part_of(rest, patch) and is_sound(parts, search)
-    invariant every spot: Spot {
-      offers(parts, spot) == (offers(old parts, spot) or patch.has(spot) and not rest.has(spot))
+    invariant every index: PlaceIndex {
+      offers(parts, index) == (offers(old parts, index) or patch.has(index) and not rest.has(index))
     }
 
     decreases rest.places
@@ -109,20 +109,20 @@ simd fn Inside.split_and_merge(self, patch: Patch, band: Halves, edit parts: Lis
   var places_with = [u64(0); 64], counts: u64 = 0, rest = patch
   while rest.places != 0 {
     invariant is_part_of(rest, patch) and is_sound(parts, search)
-    invariant every spot: Spot {
-      offers(parts, spot)
-        == (offers(old parts, spot)
-          or patch.has(spot) and not rest.has(spot) and search.flaws(spot) >= 64)
+    invariant every index: PlaceIndex {
+      offers(parts, index)
+        == (offers(old parts, index)
+          or patch.has(index) and not rest.has(index) and search.flaws(index) >= 64)
     }
 
-    invariant every flaws in 0..64, spot: Spot {
-      Patch { ..patch, places: places_with[flaws], flaws }.has(spot)
-        == (patch.has(spot) and not rest.has(spot) and search.flaws(spot) == flaws)
+    invariant every flaws in 0..64, index: PlaceIndex {
+      Patch { ..patch, places: places_with[flaws], flaws }.has(index)
+        == (patch.has(index) and not rest.has(index) and search.flaws(index) == flaws)
     }
 
-    invariant every spot: Spot {
-      if patch.has(spot) and not rest.has(spot) {
-        search.flaws(spot) >= 64 or has_bit(counts, search.flaws(spot))
+    invariant every index: PlaceIndex {
+      if patch.has(index) and not rest.has(index) {
+        search.flaws(index) >= 64 or has_bit(counts, search.flaws(index))
       }
     }
 
@@ -140,9 +140,10 @@ simd fn Inside.split_and_merge(self, patch: Patch, band: Halves, edit parts: Lis
   }
 
   while counts != 0 {
-    invariant every spot: Spot {
-      offers(parts, spot)
-        == (offers(old parts, spot) or patch.has(spot) and not has_bit(counts, search.flaws(spot)))
+    invariant every index: PlaceIndex {
+      offers(parts, index)
+        == (offers(old parts, index)
+          or patch.has(index) and not has_bit(counts, search.flaws(index)))
     }
 
     decreases counts
@@ -162,14 +163,14 @@ inline fn Inside.take_first(self, edit patch: Patch, band: Halves) -> Patch {
 
   require patch.places != 0
   proved require @can_count(patch, band)
-  proved require every spot: Spot {
-    if patch.has(spot) { search.seals(spot) }
+  proved require every index: PlaceIndex {
+    if patch.has(index) { search.seals(index) }
   }
 
   claim result.is_right(search) and result.start == patch.start and result.band_y == patch.band_y
   claim is_part_of(patch, old patch) and patch.places < old patch.places
-  claim every spot: Spot {
-    result.has(spot) == ((old patch).has(spot) and not patch.has(spot))
+  claim every index: PlaceIndex {
+    result.has(index) == ((old patch).has(index) and not patch.has(index))
   }
 
   first = masks.first_set_bit(patch.places)

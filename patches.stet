@@ -5,25 +5,25 @@ part proofs/grasps, proofs/patches
 import masks
 import ./cells { Column, row_width }
 import ./ranking { Grasp, is_earlier, is_ranked }
-import ./search { Search, Spot }
+import ./search { PlaceIndex, Search }
 
 // The number of rows in a band, whose places can then be numbered in 16 bits.
 pub const band_height = 512
 
 // A row that a cup's top may be on, which can be above the frame. The limit is that of a list's
 // size.
-pub type Offset = Int where -(1 << 56) <= it <= 1 << 56
+pub type FrameRow = Int where -(1 << 56) <= it <= 1 << 56
 
 // The number of the first place in one half of a row.
 type Start = u16 where it % 64 == 0
 
 // Some places in one half of a row, which all have the same number of flaws. Bit k of `places` is
 // the place numbered `start + k` in reading order, in the band that begins at row `band_y`.
-pub data Patch { places: u64, start: Start, band_y: Offset, flaws: Size }
+pub data Patch { places: u64, start: Start, band_y: FrameRow, flaws: Size }
 
 // Makes a patch with no flaws. `half` counts halves of rows, from the start of the band's row
 // `top`.
-pub inline fn Patch.new(places: u64, band_y: Offset, top: Size, half: Size) -> Patch {
+pub inline fn Patch.new(places: u64, band_y: FrameRow, top: Size, half: Size) -> Patch {
   require 2 * top + half < 2 * band_height
 
   Patch { places, start: u16(128 * top + 64 * half), band_y, flaws: 0 }
@@ -183,7 +183,7 @@ simd fn write(
   numbers: [u16],
   count: Size,
   anchor: Column,
-  band_y: Offset,
+  band_y: FrameRow,
   score: Int,
 ) {
   require count <= batch_size, numbers.size >= batch_size + lanes

@@ -2,47 +2,47 @@
 
 import masks
 import ./cells { row_width }
-import ./patches { Offset, Patch, band_height }
-import ./search { Spot, place_of, y_of }
+import ./patches { FrameRow, Patch, band_height }
+import ./search { PlaceIndex, place_of, y_of }
 import ./stencil { Block, block_height }
 
 // The row of a band that a block begins at.
 pub type Top = Int where 0 <= it <= band_height - block_height
 
-// There's a word for each half of a row, and `left` has a bit for each that's still to be taken.
+// There's a word for each half of a row, and `pending` has a bit for each that's still to be taken.
 // One with no places never is.
 pub type Queue {
   words: [u64; 2 * block_height],
-  left: u64,
-  pub readonly band_y: Offset,
+  pending: u64,
+  pub readonly band_y: FrameRow,
   pub readonly top: Top,
 }
 
 pub spec fn Queue.origin(self) -> Int { row_width * (@band_y + @top) }
 
-// The first spot of the next patch, or else the end of the block.
+// The first index of the next patch, or else the end of the block.
 pub spec fn Queue.position(self) -> Int {
   opaque
 
   claim @origin() <= result <= @origin() + row_width * block_height
   claim @is_empty() == (result == @origin() + row_width * block_height)
 
-  @origin() + 64 * masks.first_set_bit(@left)
+  @origin() + 64 * masks.first_set_bit(@pending)
 }
 
-pub spec fn Queue.has(self, spot: Int) -> Bool {
+pub spec fn Queue.has(self, index: Int) -> Bool {
   opaque
 
-  claim if result { @position() <= spot < @origin() + row_width * block_height }
+  claim if result { @position() <= index < @origin() + row_width * block_height }
 
-  half = (spot - @origin()).floor_div(64)
-  has_bit(@left, half) and has_bit(@words[half], spot - @origin() - 64 * half)
+  half = (index - @origin()).floor_div(64)
+  has_bit(@pending, half) and has_bit(@words[half], index - @origin() - 64 * half)
 }
 
-pub inline fn Queue.of(block: Block, band_y: Offset, top: Top) -> Queue {
+pub inline fn Queue.of(block: Block, band_y: FrameRow, top: Top) -> Queue {
   claim result.band_y == band_y and result.top == top
-  claim every spot: Spot {
-    result.has(spot) == block.has(place_of(spot), y_of(spot) - band_y - top)
+  claim every index: PlaceIndex {
+    result.has(index) == block.has(place_of(index), y_of(index) - band_y - top)
   }
 
   var words = [u64(0); 2 * block_height]
@@ -55,23 +55,25 @@ pub inline fn Queue.of(block: Block, band_y: Offset, top: Top) -> Queue {
     words[2 * k + 1] = block.high[k]
   }
 
-  Queue { words, left: masks.bitmask_x64(half => words[half] != 0), band_y, top }
+  Queue { words, pending: masks.bitmask_x64(half => words[half] != 0), band_y, top }
 }
 
-pub inline fn Queue.is_empty(self) -> Bool { @left == 0 }
+pub inline fn Queue.is_empty(self) -> Bool { @pending == 0 }
 
 // Takes the next half of a row that has any places, as a patch with no flaws.
 pub inline fn Queue.take_first(edit self) -> Patch {
   require not @is_empty()
   claim @band_y == old @band_y and @top == old @top and @position() > (old self).position()
   claim result.origin() == (old self).position() and result.band_y == @band_y and result.flaws == 0
-  claim every spot: Spot {
-    result.has(spot) == ((old self).has(spot) and spot < @position())
+  claim every index: PlaceIndex {
+    result.has(index) == ((old self).has(index) and index < @position())
   }
 
-  claim every spot: Spot { @has(spot) == ((old self).has(spot) and spot >= @position()) }
+  claim every index: PlaceIndex {
+    @has(index) == ((old self).has(index) and index >= @position())
+  }
 
-  half = masks.first_set_bit(@left)
-  @left = masks.clear_first_set_bit(@left)
+  half = masks.first_set_bit(@pending)
+  @pending = masks.clear_first_set_bit(@pending)
   Patch.new(@words[half], @band_y, @top, half)
 }

@@ -6,9 +6,7 @@ import ./cups { Cup }
 import ./ranking { Grasp, is_earlier, is_ranked }
 
 // Nothing outside the frame is flat.
-pub spec fn is_flat(frame: [U128], x: Int, y: Int) -> Bool {
-  0 <= x < row_width and 0 <= y < frame.size and is_set(frame[y], x)
-}
+pub spec fn is_flat(frame: [U128], x: Int, y: Int) -> Bool { cells.is_set_at(frame, x, y) }
 
 pub spec fn row_or_blank(rows: [U128], y: Int) -> U128 {
   if 0 <= y < rows.size { rows[y] } else { u128.zero }

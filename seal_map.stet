@@ -3,7 +3,7 @@
 part proofs/seal_map
 
 import u128 { U128 }
-import ./cells { Column, is_set, row_width }
+import ./cells { Column, is_set, is_set_at, row_width }
 import ./clearance { Clearance, is_clearance, is_set_within }
 import ./cups { Cup }
 import ./pick_rules { can_slide, columns_in, is_measured, margin_at, most_steps, precedes, rows_in }
@@ -35,7 +35,7 @@ pub fn SealMap.new(frame: [U128], cup: Cup, seals: [Grasp]) -> SealMap {
   var rows = List.filled(frame.size, u128.zero), scores = List.filled(frame.size, [0; row_width])
   for at, seal in seals {
     invariant has_their_scores(rows, scores, left, top, frame, cup)
-    invariant every done in 0..at { is_flat(rows, seals[done].x - left, seals[done].y - top) }
+    invariant every done in 0..at { is_set_at(rows, seals[done].x - left, seals[done].y - top) }
 
     (column, row) = (seal.x - left, seal.y - top)
     rows[row] = cells.with_cell(rows[row], column)

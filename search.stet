@@ -5,26 +5,26 @@ import ./cells { Column, row_width }
 import ./cups { Cup, cell_count }
 import ./rules { flat_count, lies_flat }
 
-// Numbers the places of all rows in reading order. Place p of row y is the spot `128 * y + p`.
-pub type Spot = i128
+// Numbers the places of all rows in reading order. Place p of row y has the index `128 * y + p`.
+pub type PlaceIndex = i128
 
 // A place stands for the offset that puts the cup's column `anchor` on it.
 pub spec data Search { frame: List<U128>, cup: Cup, anchor: Column }
 
-pub spec fn place_of(spot: Int) -> Int { spot.floor_mod(row_width) }
-pub spec fn x_of(spot: Int, anchor: Int) -> Int { place_of(spot) - anchor }
-pub spec fn y_of(spot: Int) -> Int { spot.floor_div(row_width) }
+pub spec fn place_of(index: Int) -> Int { index.floor_mod(row_width) }
+pub spec fn x_of(index: Int, anchor: Int) -> Int { place_of(index) - anchor }
+pub spec fn y_of(index: Int) -> Int { index.floor_div(row_width) }
 
-pub spec fn Search.seals(self, spot: Int) -> Bool {
+pub spec fn Search.seals(self, index: Int) -> Bool {
   opaque
 
-  lies_flat(@frame, @cup.rim, x_of(spot, @anchor), y_of(spot))
+  lies_flat(@frame, @cup.rim, x_of(index, @anchor), y_of(index))
 }
 
-// How far a spot's score is below the best.
-pub spec fn Search.flaws(self, spot: Int) -> Int {
+// How far a place's score is below the best.
+pub spec fn Search.flaws(self, index: Int) -> Int {
   opaque
 
   cell_count(@cup.mask, @cup.mask.size)
-    - flat_count(@frame, @cup.mask, x_of(spot, @anchor), y_of(spot))
+    - flat_count(@frame, @cup.mask, x_of(index, @anchor), y_of(index))
 }

@@ -3,10 +3,10 @@
 part proofs/selection
 
 import u128 { U128 }
-import ./cells { is_set, row_width }
+import ./cells { is_set, is_set_at, row_width }
 import ./pick_rules { Request, distance, is_measured, precedes }
 import ./picks { Candidate, Pick, Point, Settings }
-import ./rules { is_flat, lies_flat }
+import ./rules { lies_flat }
 import ./seal_map { SealMap, goes_first }
 
 // The picks so far, and what's left to pick from. A cell of the map is clear until a failed spot or
@@ -114,7 +114,7 @@ pub fn Selection.find_best(edit self) -> Candidate? {
     front = try @leaders.peek()
     prove before.has(front) and is_safe(@request, front)
     (column, row) = (front.x - @map.left, front.y - @map.top)
-    prove is_flat(@map.clearance.rows, column, row)
+    prove is_set_at(@map.clearance.rows, column, row)
     prove is_set(@clear[row], column) == @request.is_clear(front.x, front.y, @kept)
     if cells.has(@clear[row], column) { return front }
 

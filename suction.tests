@@ -132,7 +132,7 @@ test "a cup as wide as the row fits in one place" {
   expect scan([u128.max_value.shr(1)], Cup.parse("#".repeat(128))) == []
 }
 
-test "a cup with a blank margin is found at the furthest offsets in each direction" {
+test "a cup with a blank border is found at the furthest offsets in each direction" {
   ends = [U128 { high: 1 << 63, low: 1 }]
   expect scan(ends, Cup.parse("\n\n" + ".".repeat(127) + "#"))
     == [Grasp { x: -127, y: -2, score: 1 }, Grasp { x: 0, y: -2, score: 1 }]

@@ -36,11 +36,11 @@ pub fn stretch(start: Int, length: Int) -> U128 {
   u128.max_value.shr(row_width - length).shl(start)
 }
 
-// The carton fills the frame, but for a narrow margin.
+// The carton fills the frame, but for a narrow border.
 fn large_carton(edit rng: Rng, height: Size) -> List<U128> {
   var frame = List.filled(height, u128.zero)
-  margin = between(edit rng, 1, 6)
-  paint(edit frame, margin, margin, row_width - 2 * margin, height - 2 * margin, is_flat: true)
+  border = between(edit rng, 1, 6)
+  paint(edit frame, border, border, row_width - 2 * border, height - 2 * border, is_flat: true)
   add_strays(edit rng, edit frame, one_in: between(edit rng, 200, 2000))
   frame
 }

@@ -19,7 +19,7 @@ spec fn has_margins(rows: [U128], margins: [[u8; row_width]], end: Int) -> Bool 
 }
 
 spec fn has_three(rows: [U128], x: Int, y: Int) -> Bool {
-  is_flat(rows, x - 1, y) and is_flat(rows, x, y) and is_flat(rows, x + 1, y)
+  is_set_at(rows, x - 1, y) and is_set_at(rows, x, y) and is_set_at(rows, x + 1, y)
 }
 
 spec fn is_peeled(outer: [U128], inner: [U128]) -> Bool {
@@ -40,7 +40,7 @@ spec fn is_marked(
 ) -> Bool {
   after.size == before.size and every y in 0..after.size, x in 0..row_width {
     after[y][x]
-      == if y < end and is_flat(outer, x, y) and not is_flat(inner, x, y) {
+      == if y < end and is_set_at(outer, x, y) and not is_set_at(inner, x, y) {
         margin
       } else {
         Int(before[y][x])
@@ -59,7 +59,7 @@ proof fn core_has_three(rows: [U128], core: [U128], x: Int, y: Int, margin: Int)
   claim has_three(core, x, y) == three_squares(rows, x, y, margin)
 
   prove every near_x in x - 1..=x + 1 {
-    is_flat(core, near_x, y) == is_set_within(rows, near_x, y, :all_directions, margin)
+    is_set_at(core, near_x, y) == is_set_within(rows, near_x, y, :all_directions, margin)
   }
 }
 
@@ -79,8 +79,8 @@ proof fn peeling_takes_a_step(rows: [U128], outer: [U128], inner: [U128], margin
 // Whether just this many cells are set straight above column x of row y.
 spec fn is_count(rows: [U128], x: Int, y: Int, count: Int) -> Bool {
   0 <= count <= y
-    and (every above in y - count..y { is_flat(rows, x, above) })
-    and not is_flat(rows, x, y - count - 1)
+    and (every above in y - count..y { is_set_at(rows, x, above) })
+    and not is_set_at(rows, x, y - count - 1)
 }
 
 // Whether the rows above `end` have been counted.
@@ -90,7 +90,7 @@ spec fn has_counts(rows: [U128], counts: [[Size; row_width]], end: Int) -> Bool 
 
 proof fn the_nearer_end_counts(rows: [U128], x: Int, y: Int, above: Int, below: Int) {
   require is_count(rows, x, y, above), is_count(rows.reversed(), x, rows.size - 1 - y, below)
-  claim if is_flat(rows, x, y) { is_clearance(rows, x, y, :up_and_down, min(above, below)) }
+  claim if is_set_at(rows, x, y) { is_clearance(rows, x, y, :up_and_down, min(above, below)) }
 
-  prove not is_flat(rows, x, y + below + 1)
+  prove not is_set_at(rows, x, y + below + 1)
 }

@@ -3,15 +3,15 @@
 part of fast
 
 // The seals with flaws are kept apart from those with none.
-spec fn is_wanted(search: Search, is_flawed: Bool, spot: Int) -> Bool {
-  search.seals(spot) and is_flawed == (search.flaws(spot) != 0)
+spec fn is_wanted(search: Search, is_flawed: Bool, index: Int) -> Bool {
+  search.seals(index) and is_flawed == (search.flaws(index) != 0)
 }
 
-// Whether the patches have all the seals of one kind that come before the spot `end`, and no
+// Whether the patches have all the seals of one kind that come before the index `end`, and no
 // others.
 spec fn has_found(found: [Patch], search: Search, is_flawed: Bool, end: Int) -> Bool {
-  is_sound(found, search) and every spot: Spot {
-    offers(found, spot) == (spot < end and is_wanted(search, is_flawed, spot))
+  is_sound(found, search) and every index: PlaceIndex {
+    offers(found, index) == (index < end and is_wanted(search, is_flawed, index))
   }
 }
 
@@ -24,9 +24,9 @@ spec fn has_found_above(flawless: [Patch], flawed: [Patch], search: Search, y: I
 
 // Whether a queue has all of its block's seals of one kind, and no others.
 spec fn is_next(seals: Queue, search: Search, is_flawed: Bool) -> Bool {
-  every spot: Spot {
-    if seals.origin() <= spot < seals.origin() + row_width * block_height {
-      seals.has(spot) == is_wanted(search, is_flawed, spot)
+  every index: PlaceIndex {
+    if seals.origin() <= index < seals.origin() + row_width * block_height {
+      seals.has(index) == is_wanted(search, is_flawed, index)
     }
   }
 }
@@ -40,11 +40,11 @@ proof fn stencils_find_seals(
   require is_inside_of(inside, search.cup)
   require is_stencil_of(rim_stencil, search.cup.rim, search.anchor),
     is_stencil_of(inside_stencil, inside, search.anchor)
-  claim every spot: Spot {
-    search.seals(spot) == passes(rim_stencil, search.frame, place_of(spot), y_of(spot))
-      and if search.seals(spot) {
-        (search.flaws(spot) == 0)
-          == passes(inside_stencil, search.frame, place_of(spot), y_of(spot))
+  claim every index: PlaceIndex {
+    search.seals(index) == passes(rim_stencil, search.frame, place_of(index), y_of(index))
+      and if search.seals(index) {
+        (search.flaws(index) == 0)
+          == passes(inside_stencil, search.frame, place_of(index), y_of(index))
       }
   } by {
     stencil.passes_where_flat(
@@ -52,18 +52,18 @@ proof fn stencils_find_seals(
       search.cup.rim,
       search.anchor,
       search.frame,
-      place_of(spot),
-      y_of(spot),
+      place_of(index),
+      y_of(index),
     )
     stencil.passes_where_flat(
       inside_stencil,
       inside,
       search.anchor,
       search.frame,
-      place_of(spot),
-      y_of(spot),
+      place_of(index),
+      y_of(index),
     )
-    if search.seals(spot) { flaws.seal_has_flaws(search, inside, spot) }
+    if search.seals(index) { flaws.seal_has_flaws(search, inside, index) }
   }
 }
 
@@ -77,8 +77,8 @@ proof fn seals_are_in_range(search: Search, first_y: Int, end_y: Int) {
     0 <= last < rim.size,
     rim[last] != u128.zero
 
-  claim every spot: Spot {
-    if search.seals(spot) { row_width * first_y <= spot < row_width * end_y }
+  claim every index: PlaceIndex {
+    if search.seals(index) { row_width * first_y <= index < row_width * end_y }
   }
 }
 
@@ -89,8 +89,8 @@ proof fn flawless_seals_come_first(flawless: [Patch], flawed: [Patch], search: S
 
   prove has_found(flawless, search, false, row_width * y)
     and has_found(flawed, search, true, row_width * y)
-  prove every patch in flawless, spot: Spot {
-    if patch.has(spot) { offers(flawless, spot) and patch.flaws == 0 }
+  prove every patch in flawless, index: PlaceIndex {
+    if patch.has(index) { offers(flawless, index) and patch.flaws == 0 }
   }
 }
 
@@ -98,9 +98,11 @@ proof fn flawless_seals_come_first(flawless: [Patch], flawed: [Patch], search: S
 spec fn is_answer(patches: [Patch], search: Search) -> Bool {
   opaque
 
-  is_in_rank(patches) and (every patch in patches { patch.is_right(search) }) and every spot: Spot {
-    if search.seals(spot) { offers(patches, spot) }
-  }
+  is_in_rank(patches)
+    and (every patch in patches { patch.is_right(search) })
+    and every index: PlaceIndex {
+      if search.seals(index) { offers(patches, index) }
+    }
 }
 
 proof fn ranking_loses_nothing(
@@ -111,8 +113,8 @@ proof fn ranking_loses_nothing(
   y: Int,
 ) {
   require has_found_above(flawless, flawed, search, y), is_in_rank(ranked)
-  require every spot: Spot {
-    if search.seals(spot) { spot < row_width * y }
+  require every index: PlaceIndex {
+    if search.seals(index) { index < row_width * y }
   }
 
   require every patch in ranked { flawless.has(patch) or flawed.has(patch) }
@@ -120,8 +122,8 @@ proof fn ranking_loses_nothing(
   require every patch in flawed { ranked.has(patch) }
   claim is_answer(ranked, search)
 
-  prove every spot: Spot {
-    if offers(flawless, spot) or offers(flawed, spot) { offers(ranked, spot) }
+  prove every index: PlaceIndex {
+    if offers(flawless, index) or offers(flawed, index) { offers(ranked, index) }
   }
 }
 
@@ -144,15 +146,15 @@ proof fn answers_keep_the_rules(ranked: [Patch], search: Search, best_score: Int
   prove every patch in ranked, grasp: Grasp {
     if patch.gives(grasp, search.anchor, best_score) { all_seal(search.frame, search.cup, [grasp]) }
   } by {
-    spot = patches.spot_of(grasp, search.anchor)
-    prove search.seals(spot) and search.flaws(spot) == patch.flaws
+    index = patches.index_of(grasp, search.anchor)
+    prove search.seals(index) and search.flaws(index) == patch.flaws
   }
 
   prove every x: Int, y: Int {
     if lies_flat(search.frame, search.cup.rim, x, y) { has_offset(grasps, x, y) }
   } by {
-    spot = row_width * y + x + search.anchor
-    prove offers(ranked, spot)
-    prove patches.has_spot(grasps, spot, search.anchor)
+    index = row_width * y + x + search.anchor
+    prove offers(ranked, index)
+    prove patches.has_index(grasps, index, search.anchor)
   }
 }

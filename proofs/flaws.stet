@@ -222,30 +222,30 @@ proof fn flaws_move_left(frame: [U128], inside: U128, x: Int, y: Int, columns: I
 // Whether a patch has only seals, which are past all of those in a list.
 pub spec fn comes_next(patch: Patch, parts: [Patch], search: Search) -> Bool {
   is_sound(parts, search)
-    and (every spot: Spot {
-      if offers(parts, spot) { spot < patch.origin() }
+    and (every index: PlaceIndex {
+      if offers(parts, index) { index < patch.origin() }
     })
-    and every spot: Spot {
-      if patch.has(spot) { search.seals(spot) }
+    and every index: PlaceIndex {
+      if patch.has(index) { search.seals(index) }
     }
 }
 
 // Whether a patch's seals were added to a list, and nothing else was.
 pub spec fn has_gained(parts: [Patch], before: [Patch], patch: Patch, search: Search) -> Bool {
-  is_sound(parts, search) and every spot: Spot {
-    offers(parts, spot) == (offers(before, spot) or patch.has(spot))
+  is_sound(parts, search) and every index: PlaceIndex {
+    offers(parts, index) == (offers(before, index) or patch.has(index))
   }
 }
 
-// Whether `rest` has the spots of a patch from some point on.
+// Whether `rest` has the places of a patch from some point on.
 spec fn is_part_of(rest: Patch, patch: Patch) -> Bool {
   rest.start == patch.start
     and rest.band_y == patch.band_y
-    and (every spot: Spot {
-      if rest.has(spot) { patch.has(spot) }
+    and (every index: PlaceIndex {
+      if rest.has(index) { patch.has(index) }
     })
-    and every taken: Spot, spot: Spot {
-      if patch.has(taken) and not rest.has(taken) and rest.has(spot) { taken < spot }
+    and every taken: PlaceIndex, index: PlaceIndex {
+      if patch.has(taken) and not rest.has(taken) and rest.has(index) { taken < index }
     }
 }
 
@@ -261,7 +261,9 @@ proof fn splits_in_two(patch: Patch, part: Patch, rest: Patch, first: Int, lengt
   }
 
   claim is_part_of(rest, patch)
-  claim every spot: Spot { part.has(spot) == (patch.has(spot) and not rest.has(spot)) }
+  claim every index: PlaceIndex {
+    part.has(index) == (patch.has(index) and not rest.has(index))
+  }
 }
 
 proof fn run_is_right(
@@ -277,8 +279,8 @@ proof fn run_is_right(
 
   require search.cup == inside.cup, part.origin() == patch.origin()
   require 0 <= first, 0 < length <= 64 - first, length == 1 or inside.is_enclosed
-  require every spot: Spot {
-    if patch.has(spot) { search.seals(spot) }
+  require every index: PlaceIndex {
+    if patch.has(index) { search.seals(index) }
   }
 
   require every k in 0..64 { has_bit(part.places, k) == (first <= k < first + length) }
@@ -287,20 +289,20 @@ proof fn run_is_right(
 
   claim part.is_right(search)
 
-  prove every spot: Spot {
-    if part.has(spot) { search.seals(spot) and search.flaws(spot) == part.flaws }
+  prove every index: PlaceIndex {
+    if part.has(index) { search.seals(index) and search.flaws(index) == part.flaws }
   } by {
-    run_has_one_count(inside, search, patch.origin() + first, spot)
+    run_has_one_count(inside, search, patch.origin() + first, index)
     seal_has_flaws(search, inside.rows.source, patch.origin() + first)
   }
 }
 
-proof fn run_has_one_count(inside: Inside, search: Search, first: Spot, last: Spot) {
+proof fn run_has_one_count(inside: Inside, search: Search, first: PlaceIndex, last: PlaceIndex) {
   require search.cup == inside.cup,
     first <= last,
     y_of(first) == y_of(last),
     first == last or inside.is_enclosed
-  require every spot in first..=last { search.seals(spot) }
+  require every index in first..=last { search.seals(index) }
   claim search.flaws(last) == search.flaws(first)
   decreases last - first
 
@@ -320,15 +322,15 @@ proof fn run_has_one_count(inside: Inside, search: Search, first: Spot, last: Sp
   }
 }
 
-pub proof fn seal_has_flaws(search: Search, inside: [U128], spot: Int) {
-  spec x = x_of(spot, search.anchor)
+pub proof fn seal_has_flaws(search: Search, inside: [U128], index: Int) {
+  spec x = x_of(index, search.anchor)
 
-  require is_inside_of(inside, search.cup), search.seals(spot)
+  require is_inside_of(inside, search.cup), search.seals(index)
 
-  claim search.flaws(spot) == flaw_count(search.frame, inside, x, y_of(spot))
-  claim search.flaws(spot) >= 0
-    and (search.flaws(spot) == 0) == lies_flat(search.frame, inside, x, y_of(spot))
+  claim search.flaws(index) == flaw_count(search.frame, inside, x, y_of(index))
+  claim search.flaws(index) >= 0
+    and (search.flaws(index) == 0) == lies_flat(search.frame, inside, x, y_of(index))
 
-  flaws_cost_a_point(search.frame, search.cup, inside, x, y_of(spot))
-  flat_shapes_have_no_flaws(search.frame, inside, x, y_of(spot))
+  flaws_cost_a_point(search.frame, search.cup, inside, x, y_of(index))
+  flat_shapes_have_no_flaws(search.frame, inside, x, y_of(index))
 }

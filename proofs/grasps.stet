@@ -14,11 +14,11 @@ pub spec fn Patch.numbers(self, end: Int) -> [u16] {
   }
 }
 
-spec fn grasp_for(number: u16, anchor: Column, band_y: Offset, score: Int) -> Grasp {
+spec fn grasp_for(number: u16, anchor: Column, band_y: FrameRow, score: Int) -> Grasp {
   Grasp { x: Int(number) % row_width - anchor, y: band_y + Int(number) / row_width, score }
 }
 
-spec fn grasps_for(numbers: [u16], anchor: Column, band_y: Offset, score: Int) -> [Grasp] {
+spec fn grasps_for(numbers: [u16], anchor: Column, band_y: FrameRow, score: Int) -> [Grasp] {
   opaque
 
   claim result.size == numbers.size
@@ -35,7 +35,7 @@ pub spec fn all_grasps(patches: [Patch], anchor: Column, best_score: Int) -> [Gr
     + grasps_for(last.numbers(64), anchor, last.band_y, best_score - last.flaws)
 }
 
-proof fn grasps_join(a: [u16], b: [u16], anchor: Column, band_y: Offset, score: Int) {
+proof fn grasps_join(a: [u16], b: [u16], anchor: Column, band_y: FrameRow, score: Int) {
   claim grasps_for(a + b, anchor, band_y, score)
     == grasps_for(a, anchor, band_y, score) + grasps_for(b, anchor, band_y, score)
 }
@@ -56,14 +56,14 @@ proof fn runs_count_up(patch: Patch, start: Int, end: Int) {
   }
 }
 
-// Whether a grasp is at one of the patch's spots, and has the patch's score.
+// Whether a grasp is at one of the patch's places, and has the patch's score.
 pub spec fn Patch.gives(self, grasp: Grasp, anchor: Int, best_score: Int) -> Bool {
   0 <= grasp.x + anchor < row_width
-    and @has(spot_of(grasp, anchor))
+    and @has(index_of(grasp, anchor))
     and grasp.score == best_score - @flaws
 }
 
-pub spec fn spot_of(grasp: Grasp, anchor: Int) -> Int { row_width * grasp.y + grasp.x + anchor }
+pub spec fn index_of(grasp: Grasp, anchor: Int) -> Int { row_width * grasp.y + grasp.x + anchor }
 
 proof fn numbers_are_places(patch: Patch, end: Int) {
   spec numbers = patch.numbers(end)
@@ -93,20 +93,20 @@ proof fn patch_gives_its_grasps(patch: Patch, anchor: Column, best_score: Int) {
   require 0 <= best_score <= Int.max_value()
 
   claim every grasp in grasps { patch.gives(grasp, anchor, best_score) }
-  claim every spot: Spot {
-    if patch.has(spot) { has_spot(grasps, spot, anchor) }
+  claim every index: PlaceIndex {
+    if patch.has(index) { has_index(grasps, index, anchor) }
   }
 
   claim is_ranked(grasps)
 
   numbers_are_places(patch, 64)
   prove every i, number in patch.numbers(64) {
-    spot_of(grasps[i], anchor) == row_width * patch.band_y + number
+    index_of(grasps[i], anchor) == row_width * patch.band_y + number
   }
 }
 
-pub spec fn has_spot(grasps: [Grasp], spot: Int, anchor: Int) -> Bool {
-  any grasp in grasps { spot_of(grasp, anchor) == spot }
+pub spec fn has_index(grasps: [Grasp], index: Int, anchor: Int) -> Bool {
+  any grasp in grasps { index_of(grasp, anchor) == index }
 }
 
 pub proof fn patches_give_their_grasps(patches: [Patch], anchor: Column, best_score: Int) {
@@ -118,8 +118,8 @@ pub proof fn patches_give_their_grasps(patches: [Patch], anchor: Column, best_sc
     any patch in patches { patch.gives(grasp, anchor, best_score) }
   }
 
-  claim every patch in patches, spot: Spot {
-    if patch.has(spot) { has_spot(grasps, spot, anchor) }
+  claim every patch in patches, index: PlaceIndex {
+    if patch.has(index) { has_index(grasps, index, anchor) }
   }
 
   if patches.last() is some(last) {

@@ -21,39 +21,39 @@ proof fn run_is_carried_away(word: u64) {
   } by bits
 }
 
-// The spot of a patch's bit 0.
+// The index of a patch's bit 0.
 pub spec fn Patch.origin(self) -> Int { row_width * @band_y + @start }
 
-pub spec fn Patch.has(self, spot: Int) -> Bool {
+pub spec fn Patch.has(self, index: Int) -> Bool {
   opaque
 
-  claim if result { @origin() <= spot < @origin() + 64 and @places != 0 }
+  claim if result { @origin() <= index < @origin() + 64 and @places != 0 }
 
-  has_bit(@places, spot - @origin())
+  has_bit(@places, index - @origin())
 }
 
-// Whether each of a patch's spots is a seal, which has the number of flaws that the patch says.
+// Whether each of a patch's places is a seal, which has the number of flaws that the patch says.
 pub spec fn Patch.is_right(self, search: Search) -> Bool {
-  every spot: Spot {
-    if @has(spot) { search.seals(spot) and search.flaws(spot) == @flaws }
+  every index: PlaceIndex {
+    if @has(index) { search.seals(index) and search.flaws(index) == @flaws }
   }
 }
 
-// Whether all of one patch's spots have to be offered before any of another's.
+// Whether all of one patch's places have to be offered before any of another's.
 pub spec fn outranks(a: Patch, b: Patch) -> Bool {
   opaque
 
   claim if a.flaws < b.flaws { result }
 
-  every first: Spot, second: Spot {
+  every first: PlaceIndex, second: PlaceIndex {
     if a.has(first) and b.has(second) { a.flaws < b.flaws or a.flaws == b.flaws and first < second }
   }
 }
 
-pub spec fn offers(patches: [Patch], spot: Int) -> Bool {
+pub spec fn offers(patches: [Patch], index: Int) -> Bool {
   opaque
 
-  any patch in patches { patch.has(spot) }
+  any patch in patches { patch.has(index) }
 }
 
 pub spec fn ties_are_in_order(patches: [Patch]) -> Bool {
@@ -71,18 +71,18 @@ pub spec fn is_sound(patches: [Patch], search: Search) -> Bool {
   ties_are_in_order(patches) and every patch in patches { patch.is_right(search) }
 }
 
-// A patch can be added once it's past every spot in the list that has as many flaws.
+// A patch can be added once it's past every place in the list that has as many flaws.
 pub proof fn can_add(patches: [Patch], patch: Patch, search: Search) {
   require is_sound(patches, search), patch.is_right(search)
-  require every earlier: Spot, spot: Spot {
-    if offers(patches, earlier) and search.flaws(earlier) == patch.flaws and patch.has(spot) {
-      earlier < spot
+  require every earlier: PlaceIndex, index: PlaceIndex {
+    if offers(patches, earlier) and search.flaws(earlier) == patch.flaws and patch.has(index) {
+      earlier < index
     }
   }
 
   claim is_sound(patches + [patch], search)
-  claim every spot: Spot {
-    offers(patches + [patch], spot) == (offers(patches, spot) or patch.has(spot))
+  claim every index: PlaceIndex {
+    offers(patches + [patch], index) == (offers(patches, index) or patch.has(index))
   }
 
   prove every other in patches {
@@ -92,13 +92,13 @@ pub proof fn can_add(patches: [Patch], patch: Patch, search: Search) {
 
 pub proof fn merging_joins(a: Patch, b: Patch) {
   require a.origin() == b.origin()
-  claim every spot: Spot {
-    Patch { ..a, places: a.places | b.places }.has(spot) == (a.has(spot) or b.has(spot))
+  claim every index: PlaceIndex {
+    Patch { ..a, places: a.places | b.places }.has(index) == (a.has(index) or b.has(index))
   }
 }
 
 pub proof fn none_is_offered(search: Search) {
-  claim is_sound([], search) and every spot: Spot { not offers([], spot) }
+  claim is_sound([], search) and every index: PlaceIndex { not offers([], index) }
 }
 
 pub spec fn is_in_rank(patches: [Patch]) -> Bool {

@@ -4,7 +4,7 @@ part of seal_map
 
 spec fn has_the_seals(rows: [U128], left: Int, top: Int, frame: [U128], cup: Cup) -> Bool {
   every x: Int, y: Int {
-    lies_flat(frame, cup.rim, x, y) == is_flat(rows, x - left, y - top)
+    lies_flat(frame, cup.rim, x, y) == is_set_at(rows, x - left, y - top)
   }
 }
 
@@ -43,7 +43,7 @@ proof fn clearance_is_the_most(map: SealMap, column: Column, row: Size, way: Way
 
   require steps <= 1 << 56
 
-  claim if is_flat(map.clearance.rows, column, row)
+  claim if is_set_at(map.clearance.rows, column, row)
       and is_clearance(map.clearance.rows, column, row, way, steps) {
     steps == most_steps(map.frame, map.cup, x, y, way)
   } by {
