@@ -42,7 +42,7 @@ pub inline fn row_where(test: fn(Column) -> Bool) -> U128 {
 }
 
 // Returns the row that's `down` rows below row y. One that's outside the frame has no cells set.
-pub inline fn row_at(frame: [U128], y: Int, down: Size) -> U128 {
+pub inline fn row_at(frame: [U128], y: Int, down: Size = 0) -> U128 {
   // This compares before it adds, because y may be any Int.
   if -down <= y < frame.size - down { frame[y + down] } else { u128.zero }
 }
@@ -73,13 +73,35 @@ pub inline fn without(row: U128, other: U128) -> U128 {
 }
 
 // The cells of a row that are set, along with those to their left and right.
-pub inline fn between_neighbors(row: U128) -> U128 {
+inline fn between_neighbors(row: U128) -> U128 {
   claim every column in 0..row_width {
     is_set(result, column)
       == (is_set(row, column - 1) and is_set(row, column) and is_set(row, column + 1))
   }
 
   both(row, both(window(row, -1), window(row, 1)))
+}
+
+// Whether a cell is set, and so are those to its left and right.
+pub spec fn has_three(rows: [U128], x: Int, y: Int) -> Bool {
+  is_set_at(rows, x - 1, y) and is_set_at(rows, x, y) and is_set_at(rows, x + 1, y)
+}
+
+pub spec fn is_peeled(outer: [U128], inner: [U128]) -> Bool {
+  inner.size == outer.size and every y in 0..outer.size, x in 0..row_width {
+    is_set(inner[y], x)
+      == (has_three(outer, x, y - 1) and has_three(outer, x, y) and has_three(outer, x, y + 1))
+  }
+}
+
+// Returns the cells that are set, and whose eight neighbors are too.
+pub fn peeled(rows: [U128]) -> List<U128> {
+  claim is_peeled(rows, result)
+
+  List.filled_by(rows.size, y => {
+    (above, below) = (row_at(rows, y - 1), row_at(rows, y + 1))
+    between_neighbors(both(rows[y], both(above, below)))
+  })
 }
 
 // Whether every cell of `part` is set in `row`.

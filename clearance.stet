@@ -3,7 +3,7 @@
 part proofs/clearance
 
 import u128 { U128 }
-import ./cells { Column, is_set, is_set_at, row_width }
+import ./cells { Column, has_three, is_peeled, is_set, is_set_at, row_width }
 import ./pick_rules { columns_in, rows_in }
 import ./picks { Way }
 
@@ -83,23 +83,13 @@ fn margins_of(rows: [U128]) -> List<[u8; row_width]> {
 
     if core.all(row => row == u128.zero) { break }
 
-    inner = peeled(core)
+    inner = cells.peeled(core)
     proof peeling_takes_a_step(rows, core, inner, margin)
     mark(edit margins, core, inner, u8(margin))
     core = inner
   }
 
   margins
-}
-
-// The cells that are set, and whose eight neighbors are too.
-fn peeled(rows: [U128]) -> List<U128> {
-  claim is_peeled(rows, result)
-
-  List.filled_by(rows.size, y => {
-    (above, below) = (cells.row_at(rows, y - 1, 0), cells.row_at(rows, y, 1))
-    cells.between_neighbors(cells.both(rows[y], cells.both(above, below)))
-  })
 }
 
 // Gives a margin to the cells that are in `outer` and not in `inner`.

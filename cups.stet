@@ -186,14 +186,9 @@ fn inside_of(whole: [U128], diameter: Span, rim_width: Span) -> List<U128> {
   }
 
   middle = disc(diameter, depth: rim_width)
+  surrounded = cells.peeled(whole)
   proof circle_fits_its_square(diameter)
-  List.filled_by(diameter, row => {
-    (above, below) = (cells.row_at(whole, row - 1, 0), cells.row_at(whole, row, 1))
-    cells.both(
-      middle[row],
-      cells.between_neighbors(cells.both(whole[row], cells.both(above, below))),
-    )
-  })
+  List.filled_by(diameter, row => cells.both(middle[row], surrounded[row]))
 }
 
 // The score of a point where every cell under the mask is flat.

@@ -18,17 +18,6 @@ spec fn has_margins(rows: [U128], margins: [[u8; row_width]], end: Int) -> Bool 
   }
 }
 
-spec fn has_three(rows: [U128], x: Int, y: Int) -> Bool {
-  is_set_at(rows, x - 1, y) and is_set_at(rows, x, y) and is_set_at(rows, x + 1, y)
-}
-
-spec fn is_peeled(outer: [U128], inner: [U128]) -> Bool {
-  inner.size == outer.size and every y in 0..outer.size, x in 0..row_width {
-    is_set(inner[y], x)
-      == (has_three(outer, x, y - 1) and has_three(outer, x, y) and has_three(outer, x, y + 1))
-  }
-}
-
 // Whether the layer's cells have been given their margin, in the rows above `end`.
 spec fn is_marked(
   before: [[u8; row_width]],
