@@ -205,14 +205,24 @@ pub proof fn a_pick_tells_the_truth(
 pub proof fn the_order_decides_without_a_target(
   frame: [U128],
   cup: Cup,
-  settings: Settings,
+  count: Int,
+  tolerance: Int,
+  spacing: Int,
   failed: [Point],
   x: Int,
   y: Int,
 ) {
-  spec request = Request { frame, cup, settings, failed, target: none }
-  spec usual =
-    choose_picks(frame, cup, settings.count, settings.tolerance, settings.spacing, failed)
+  spec request = Request {
+    frame,
+    cup,
+    settings: Settings { count, tolerance, spacing },
+    failed,
+    target: none,
+  }
+
+  spec usual = choose_picks(frame, cup, count, tolerance, spacing, failed)
+
+  require count >= 0, tolerance >= 0, spacing >= 1
 
   claim every i, pick in usual {
     if request.is_open(x, y, usual[..i]) { not precedes(frame, cup, x, y, pick.x, pick.y) }
@@ -223,13 +233,16 @@ pub proof fn the_order_decides_without_a_target(
 pub proof fn a_target_costs_no_score(
   frame: [U128],
   cup: Cup,
-  settings: Settings,
+  count: Int,
+  tolerance: Int,
+  spacing: Int,
   failed: [Point],
   target: Point,
 ) {
-  spec (count, tolerance, spacing) = (settings.count, settings.tolerance, settings.spacing)
   spec usual = choose_picks(frame, cup, count, tolerance, spacing, failed)
   spec aimed = choose_picks(frame, cup, count, tolerance, spacing, failed, target)
+
+  require count >= 0, tolerance >= 0, spacing >= 1
 
   claim if usual.is_empty() {
     aimed.is_empty()
@@ -237,7 +250,8 @@ pub proof fn a_target_costs_no_score(
     aimed.size > 0 and aimed[0].score == usual[0].score
   }
 
-  pick_rules.what_a_target_changes(Request { frame, cup, settings, failed, target }, aimed, usual)
+  request = Request { frame, cup, settings: Settings { count, tolerance, spacing }, failed, target }
+  pick_rules.what_a_target_changes(request, aimed, usual)
 }
 
 // The arm never swerves for nothing. It stays on a target that's safe, unless one of the picks that
@@ -245,16 +259,19 @@ pub proof fn a_target_costs_no_score(
 pub proof fn the_arm_only_swerves_for_a_reason(
   frame: [U128],
   cup: Cup,
-  settings: Settings,
+  count: Int,
+  tolerance: Int,
+  spacing: Int,
   failed: [Point],
   target: Point,
 ) {
-  spec (count, tolerance, spacing) = (settings.count, settings.tolerance, settings.spacing)
   spec usual = choose_picks(frame, cup, count, tolerance, spacing, failed)
   spec aimed = choose_picks(frame, cup, count, tolerance, spacing, failed, target)
   spec score = flat_count(frame, cup.mask, target.x, target.y)
   spec is_safe = can_slide(frame, cup, target.x, target.y, :all_directions, tolerance)
     and every spot in failed { distance(target.x, target.y, spot.x, spot.y) >= spacing }
+
+  require count >= 0, tolerance >= 0, spacing >= 1
 
   claim if count > 0 and is_safe and every pick in usual { pick.score <= score } {
     aimed.size > 0 and aimed[0].x == target.x and aimed[0].y == target.y
@@ -262,7 +279,7 @@ pub proof fn the_arm_only_swerves_for_a_reason(
     aimed == usual
   }
 
-  request = Request { frame, cup, settings, failed, target }
+  request = Request { frame, cup, settings: Settings { count, tolerance, spacing }, failed, target }
   if lies_flat(frame, cup.rim, target.x, target.y) {
     pick_rules.is_the_most(frame, cup, target.x, target.y, :all_directions, tolerance)
   }
