@@ -5,6 +5,10 @@ import u128 { U128 }
 
 pub const row_width = 128
 
+// A frame or a cup is a list, so it can't have more rows than this. Sums of a few row numbers are
+// then far from overflowing.
+pub const most_rows: Int = Size.largest()
+
 pub type Column = Int where 0 <= it < row_width
 
 // A number of cells side by side, which fit in a row.

@@ -39,8 +39,12 @@ pub simd fn scan(frame: [U128], cup: Cup) -> List<Grasp> {
 
   // Most seals have no flaw, and those are found in the order that they're ranked.
   var ranked = List<Patch>(), flawed = List<Patch>()
-  ranked.reserve(min(2 * frame.size, 1024))
-  flawed.reserve(min(frame.size, 512))
+
+  // Room for the first band saves growing the lists. Each half of a row has at most one flawless
+  // patch, and one flawed patch to a row is a guess.
+  first_band_height = min(frame.size, band_height)
+  ranked.reserve(2 * first_band_height)
+  flawed.reserve(first_band_height)
 
   // Both lists have every seal of their kind above row `done_y`, and there are none to begin with.
   spec search = Search { frame, cup, anchor }
@@ -48,12 +52,17 @@ pub simd fn scan(frame: [U128], cup: Cup) -> List<Grasp> {
   proof seals_are_in_range(search, first_y, end_y)
   proof patches.none_is_offered(search)
 
+  // Rows are read below a band's last offset, since its last block is tested whole, and the cup
+  // hangs down from there with its rows padded for counting flaws.
+  padded_cup_height = cup.rim.size + flaws.rows_at_once
+  rows_below = block_height + padded_cup_height
+
   // A tall frame is scanned a band at a time, so that only a small part of it is ever copied.
   for band_y in first_y..end_y by band_height {
     invariant done_y == band_y and has_found_above(ranked, flawed, search, done_y)
 
     height = min(end_y - band_y, band_height)
-    band = Halves.of(frame, band_y, height + block_height + cup.rim.size + flaws.rows_at_once)
+    band = Halves.of(frame, band_y, height + rows_below)
     for top in 0..height by block_height {
       invariant done_y == band_y + top and has_found_above(ranked, flawed, search, done_y)
 

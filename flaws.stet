@@ -15,6 +15,9 @@ import ./search { PlaceIndex, Search, x_of, y_of }
 // The number of rows that are counted together. Up to this many are read past a cup's last one.
 pub const rows_at_once = 16
 
+// Up to this many rows in a cup, it's quicker to count them one at a time than to pad them.
+const few_rows = 4
+
 // Up to this many runs in half a row, it's quicker to give each its own patch.
 const few_runs = 4
 
@@ -58,8 +61,7 @@ pub fn Inside.new(inside: [U128], cup: Cup, anchor: Column) -> Inside {
     is_enclosed &= cells.has_all(cells.both(mask_row.shl(1), mask_row.shr(1)), inside[row])
   }
 
-  // The rows of a very short cup are quicker to count one at a time, so they aren't padded.
-  height = if inside.size <= 4 { inside.size } else { inside.size.round_up(rows_at_once) }
+  height = if inside.size <= few_rows { inside.size } else { inside.size.round_up(rows_at_once) }
   rows = Halves.of(inside, 0, height)
   Inside { rows, anchor, is_wide, is_enclosed, cup: proof_only(cup) }
 }
@@ -221,21 +223,17 @@ inline fn count_flaws(band: Halves, shape: [u64], x: Int, top: Size) -> Int {
   // Rotating the row takes no branch on x. The cells that wrapped around then count as not flat.
   (low, high) = (band.low[top..top + shape.size], band.high[top..top + shape.size])
   (left, right) = if x & 64 == 0 { (low, high) } else { (high, low) }
-  shift = x & 63
   in_frame = cells.window(u128.max_value, x).low
+  overlay = Overlay { shape, left, right, shift: x & 63, in_frame }
   prove every row in 0..shape.size {
-    (shape[row] & ~(funnel(left[row], right[row], shift) & in_frame)).count_ones()
-      == flaws_in_word(band.source, shape[row], x, y + row)
+    overlay.flaws_in(row).count_ones() == flaws_in_word(band.source, shape[row], x, y + row)
   } by {
     rotating_finds_the_window(row_or_blank(band.source, y + row), x)
   }
 
   var total = 0
   if shape.size < rows_at_once {
-    for row, shape_row in shape {
-      total += (shape_row & ~(funnel(left[row], right[row], shift) & in_frame)).count_ones()
-    }
-
+    for row in 0..shape.size { total += overlay.flaws_in(row).count_ones() }
     return total
   }
 
@@ -244,10 +242,7 @@ inline fn count_flaws(band: Halves, shape: [u64], x: Int, top: Size) -> Int {
     invariant total == flaws_in_words(band.source, shape, x, y, at)
 
     var flaws = [u64(0); rows_at_once], count = 0
-    for k in 0..rows_at_once {
-      flaws[k] = shape[at + k] & ~(funnel(left[at + k], right[at + k], shift) & in_frame)
-    }
-
+    for k in 0..rows_at_once { flaws[k] = overlay.flaws_in(at + k) }
     for k in 0..rows_at_once {
       invariant total + count == flaws_in_words(band.source, shape, x, y, at + k)
 
@@ -261,6 +256,15 @@ inline fn count_flaws(band: Halves, shape: [u64], x: Int, top: Size) -> Int {
   }
 
   total
+}
+
+// A shape that's 64 cells wide, laid over some rows from `shift` cells into their `left` words.
+// `in_frame` has the shape's columns that are over the frame.
+type Overlay { shape: [u64], left: [u64], right: [u64], shift: masks.Lane64, in_frame: u64 }
+
+// Returns the cells in one row of the shape that aren't on flat cells.
+inline fn Overlay.flaws_in(self, row: Size) -> u64 {
+  @shape[row] & ~(funnel(@left[row], @right[row], @shift) & @in_frame)
 }
 
 // Returns the 64 cells that start `shift` cells into `left`, and go on into `right`.

@@ -3,16 +3,15 @@
 part proofs/grasps, proofs/patches
 
 import masks
-import ./cells { Column, row_width }
+import ./cells { Column, most_rows, row_width }
 import ./ranking { Grasp, is_earlier, is_ranked }
 import ./search { PlaceIndex, Search }
 
 // The number of rows in a band, whose places can then be numbered in 16 bits.
 pub const band_height = 512
 
-// A row that a cup's top may be on, which can be above the frame. The limit is that of a list's
-// size.
-pub type FrameRow = Int where -(1 << 56) <= it <= 1 << 56
+// A row that a cup's top may be on, which can be above the frame.
+pub type FrameRow = Int where -most_rows <= it <= most_rows
 
 // The number of the first place in one half of a row.
 type Start = u16 where it % 64 == 0
@@ -26,7 +25,7 @@ pub data Patch { places: u64, start: Start, band_y: FrameRow, flaws: Size }
 pub inline fn Patch.new(places: u64, band_y: FrameRow, top: Size, half: Size) -> Patch {
   require 2 * top + half < 2 * band_height
 
-  Patch { places, start: u16(128 * top + 64 * half), band_y, flaws: 0 }
+  Patch { places, start: u16(row_width * top + 64 * half), band_y, flaws: 0 }
 }
 
 // Splits the first run of set bits from the rest.
@@ -93,6 +92,10 @@ const lanes = 32
 // The most places that wait to be written. They're few enough to stay in the nearest cache.
 const batch_size = 1024
 
+// The room that listing one patch takes. It has up to 64 places, and its last run stores 64 numbers
+// however short it is. A patch can begin just before a batch is full, so this much follows a batch.
+const room_for_a_patch = 2 * 64
+
 // Returns the patches' grasps, in the same order.
 //
 // Runs have any length, so writing them straight to the result would take a branch that's hard to
@@ -102,7 +105,7 @@ pub simd fn grasps_of(patches: [Patch], anchor: Column, best_score: Int) -> List
   require best_score >= 0
   claim result == all_grasps(patches, anchor, best_score)
 
-  var grasps = List<Grasp>(), numbers = [u16(0); batch_size + 128], done = 0
+  var grasps = List<Grasp>(), numbers = [u16(0); batch_size + room_for_a_patch], done = 0
   grasps.reserve_exact(patches.sum(patch => patch.places.count_ones()) + lanes)
   while done < patches.size {
     invariant grasps == all_grasps(patches[..done], anchor, best_score)
@@ -123,7 +126,7 @@ pub simd fn grasps_of(patches: [Patch], anchor: Column, best_score: Int) -> List
           == all_grasps(patches[..done], anchor, best_score)
 
         spec waiting = numbers[..count]
-        count += patch.list_places(edit numbers[count..count + 128])
+        count += patch.list_places(edit numbers[count..count + room_for_a_patch])
         prove numbers[..count] == waiting + patch.numbers(64)
         proof grasps_join(waiting, patch.numbers(64), anchor, band_y, best_score - flaws)
         done += 1
@@ -146,7 +149,7 @@ pub simd fn grasps_of(patches: [Patch], anchor: Column, best_score: Int) -> List
 
 // Stores the numbers of the patch's places, followed by junk, and returns how many it has.
 inline fn Patch.list_places(self, edit numbers: [u16]) -> Int {
-  require numbers.size == 128
+  require numbers.size == room_for_a_patch
   claim 0 <= result <= 64 and numbers[..result] == @numbers(64)
 
   var rest = @places, count = 0

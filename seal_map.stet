@@ -3,7 +3,7 @@
 part proofs/seal_map
 
 import u128 { U128 }
-import ./cells { Column, is_set, is_set_at, row_width }
+import ./cells { Column, is_set, is_set_at, most_rows, row_width }
 import ./clearance { Clearance, is_clearance, is_set_within }
 import ./cups { Cup }
 import ./pick_rules { can_slide, columns_in, is_measured, margin_at, most_steps, precedes, rows_in }
@@ -20,7 +20,7 @@ pub type SealMap {
   scores: List<[Int; row_width]>,
   pub readonly frame: ProofOnly<List<U128>>,
   pub readonly cup: ProofOnly<Cup>,
-} where scores.size == clearance.rows.size and -row_width <= left <= 0 and -(1 << 56) <= top <= 0
+} where scores.size == clearance.rows.size and -row_width <= left <= 0 and -most_rows <= top <= 0
   claim has_the_seals(@clearance.rows, @left, @top, @frame, @cup)
   claim has_their_scores(@clearance.rows, @scores, @left, @top, @frame, @cup)
 

@@ -59,7 +59,7 @@ pub fn stencil_of(shape: [U128], anchor: Column) -> List<Step> {
   claim is_stencil_of(result, shape, anchor) and stays_above(result, shape.size)
 
   var steps = List<Step>(), first = 0
-  steps.reserve(4 * min(shape.size, row_width))
+  steps.reserve(4 * min(shape.size, row_width))  // Four steps to a row is only a guess.
   for turn in 0..shape.size {
     invariant 0 <= first <= turn and (first == turn or turn < shape.size)
     invariant is_orderly(steps, shape)

@@ -31,7 +31,8 @@ proof fn slides_on_the_map(map: SealMap, column: Column, row: Size, way: Way, st
   spec x = map.left + column
   spec y = map.top + row
 
-  require 0 <= steps <= 1 << 57
+  // This keeps every offset within an Int, which is as far as `has_the_seals` goes.
+  require 0 <= steps <= most_rows
 
   claim can_slide(map.frame, map.cup, x, y, way, steps)
     == is_set_within(rows, column, row, way, steps)
@@ -41,7 +42,7 @@ proof fn clearance_is_the_most(map: SealMap, column: Column, row: Size, way: Way
   spec x = map.left + column
   spec y = map.top + row
 
-  require steps <= 1 << 56
+  require steps <= most_rows
 
   claim if is_set_at(map.clearance.rows, column, row)
       and is_clearance(map.clearance.rows, column, row, way, steps) {
