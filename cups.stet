@@ -186,9 +186,10 @@ fn inside_of(whole: [U128], diameter: Span, rim_width: Span) -> List<U128> {
   }
 
   middle = disc(diameter, depth: rim_width)
-  surrounded = cells.peeled(whole)
+  var inside = cells.peeled(whole)
   proof circle_fits_its_square(diameter)
-  List.filled_by(diameter, row => cells.both(middle[row], surrounded[row]))
+  for row in 0..diameter { inside[row] = cells.both(inside[row], middle[row]) }
+  inside
 }
 
 // The score of a point where every cell under the mask is flat.

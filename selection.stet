@@ -93,7 +93,7 @@ pub fn Selection.new(
 }
 
 // Returns the open seal that's first in order, or none if no seal is open.
-pub fn Selection.find_best(edit self) -> Candidate? {
+pub inline fn Selection.find_best(edit self) -> Candidate? {
   claim @request == old @request and @kept == old @kept
   claim if result is some(best) {
     is_safe(@request, best) and @request.is_clear(best.x, best.y, @kept)
@@ -145,7 +145,7 @@ pub fn Selection.open_seal_at(self, offset: Point) -> Candidate? {
 }
 
 // Makes a seal the next pick, after which no seal that's closer than the spacing is open.
-pub fn Selection.keep(edit self, seal: Candidate) {
+pub inline fn Selection.keep(edit self, seal: Candidate) {
   claim @request == old @request and @kept == old @kept + [seal.pick()]
 
   @kept.push(seal.pick())
