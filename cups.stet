@@ -2,6 +2,7 @@
 
 import u128 { U128 }
 import ./cells { Span, is_set }
+import ./circles { disc, is_in_circle }
 import ./drawing { DrawingError }
 
 // A cup's rows are laid out as a frame's are. Its mask is the rim, which has to be flat for a seal
@@ -90,7 +91,7 @@ pub fn Cup.round(diameter: Span, rim_width: Span) -> Cup {
   whole = disc(diameter, depth: 0)
   inside = inside_of(whole, diameter, rim_width)
   rim = List.filled_by(diameter, row => cells.without(whole[row], inside[row]))
-  proof top_is_rim(diameter, rim_width)
+  proof circles.top_is_rim(diameter, rim_width)
   Cup.new(rim, inside) catch _ { never }
 }
 
@@ -107,66 +108,6 @@ pub spec fn has_three_across(diameter: Int, column: Int, row: Int) -> Bool {
   is_in_circle(diameter, 0, column - 1, row)
     and is_in_circle(diameter, 0, column, row)
     and is_in_circle(diameter, 0, column + 1, row)
-}
-
-// Whether a cell's center is at least `depth` inside the circle that fills a square. No cell is,
-// once the depth reaches the middle.
-pub spec fn is_in_circle(side: Int, depth: Int, column: Int, row: Int) -> Bool {
-  opaque
-
-  2 * depth < side
-    and square(2 * column + 1 - side) + square(2 * row + 1 - side) <= square(side - 2 * depth)
-}
-
-pub spec fn square(n: Int) -> Int { n * n }
-
-proof fn circle_fits_its_square(side: Span) {
-  claim every row: Int, column: Int {
-    if is_in_circle(side, 0, column, row) { 0 <= row < side and 0 <= column < side }
-  }
-}
-
-pub proof fn neighbors_are_in_the_circle(side: Span, depth: Span, column: Int, row: Int) {
-  claim if is_in_circle(side, depth, column, row) {
-    0 < row < side - 1
-      and 0 < column < side - 1
-      and is_in_circle(side, 0, column, row - 1)
-      and is_in_circle(side, 0, column, row + 1)
-      and is_in_circle(side, 0, column - 1, row)
-      and is_in_circle(side, 0, column + 1, row)
-  }
-}
-
-pub proof fn corners_are_in_the_circle(side: Span, depth: Span, column: Int, row: Int) {
-  claim if depth >= 2 and is_in_circle(side, depth, column, row) {
-    is_in_circle(side, 0, column - 1, row - 1)
-      and is_in_circle(side, 0, column + 1, row - 1)
-      and is_in_circle(side, 0, column - 1, row + 1)
-      and is_in_circle(side, 0, column + 1, row + 1)
-  }
-}
-
-// This is why a round cup always has a rim.
-proof fn top_is_rim(side: Span, depth: Span) {
-  claim is_in_circle(side, 0, side / 2, 0) and not is_in_circle(side, depth, side / 2, 0)
-}
-
-// The cells of a square whose centers are at least `depth` inside the circle that fills it.
-fn disc(side: Span, depth: Size) -> List<U128> {
-  require depth <= cells.row_width
-  claim result.size == side
-  claim every row in 0..side {
-    every column in 0..cells.row_width {
-      is_set(result[row], column) == is_in_circle(side, depth, column, row)
-    }
-  }
-
-  // Lengths are in half cells, so that every center is a whole number from the middle.
-  radius = side - 2 * depth
-  List.filled_by(side, row => cells.row_where(column => {
-    (across, down) = (2 * column + 1 - side, 2 * row + 1 - side)
-    radius > 0 and across * across + down * down <= radius * radius
-  }))
 }
 
 // The cells that are inside the rim, of a round cup whose cells are `whole`.
@@ -187,7 +128,7 @@ fn inside_of(whole: [U128], diameter: Span, rim_width: Span) -> List<U128> {
 
   middle = disc(diameter, depth: rim_width)
   var inside = cells.peeled(whole)
-  proof circle_fits_its_square(diameter)
+  proof circles.circle_fits_its_square(diameter)
   for row in 0..diameter { inside[row] = cells.both(inside[row], middle[row]) }
   inside
 }

@@ -1,5 +1,7 @@
 // Reads rows of cells from text, which has a line for each row and a character for each cell.
 
+part proofs/drawing
+
 import u128 { U128 }
 import ./cells { is_set }
 
@@ -67,11 +69,4 @@ pub fn rows_with(text: Str, symbol: u8) -> List<U128> {
   claim shows(text, symbol, result)
 
   text.lines().map(line => cells.row_where(column => line.get(column) == symbol))
-}
-
-pub proof fn blank_rows_show_nothing(text: Str, symbol: u8, rows: [U128]) {
-  require shows(text, symbol, rows), every line in text.lines() { line.size <= cells.row_width }
-  claim every row, line in text.lines() { (rows[row] != u128.zero) == line.has(symbol) }
-
-  prove every row in rows { row == u128.zero or is_set(row, cells.first(row)) }
 }

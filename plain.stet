@@ -1,5 +1,7 @@
 // Tests and scores one offset at a time.
 
+part proofs/plain
+
 import u128 { U128 }
 import ./cells { is_set, row_width }
 import ./cups { Cup }
@@ -93,16 +95,4 @@ pub inline fn cells_under(frame: [U128], row: Size, x: Int, y: Int) -> U128 {
   }
 
   cells.window(cells.row_at(frame, y, row), x)
-}
-
-// No offset outside the ranges that find_seals tries can seal, since the rim has at least one cell.
-proof fn seals_overlap_the_frame(frame: [U128], cup: Cup) {
-  claim every x: Int, y: Int {
-    if lies_flat(frame, cup.rim, x, y) {
-      -row_width < x < row_width and -cup.rim.size < y < frame.size
-    }
-  }
-
-  row = cup.rim.find_where(rim => rim != u128.zero) else return
-  prove is_set(cup.rim[row], cells.first(cup.rim[row]))
 }

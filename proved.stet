@@ -1,9 +1,11 @@
 // What must never happen to a planner, claimed of the package's public functions. This file has no
 // "pub module" line, so the package's users can't import it.
 
+part proofs/proved
+
 import u128 { U128 }
 import ./cells { is_set, row_width }
-import ./cups
+import ./circles { is_in_circle }
 import ./pick_rules { Request, can_slide, distance, precedes }
 import ./picks { Settings }
 import ./rules { flat_count, flat_count_in_row, is_flat, lies_flat }
@@ -31,7 +33,7 @@ pub proof fn a_round_rim_has_no_gap(diameter: Span, rim_width: Span, row: Size, 
     }
   }
 
-  cups.neighbors_are_in_the_circle(diameter, rim_width, column, row)
+  neighbors_are_in_the_circle(diameter, rim_width, column, row)
 }
 
 // A rim that's at least two cells wide has no corners to fill, so it's no thicker than was asked.
@@ -41,10 +43,10 @@ pub proof fn a_wide_rim_is_just_a_ring(diameter: Span, rim_width: Span, row: Siz
   require row < diameter, rim_width >= 2
 
   claim is_set(cup.rim[row], column)
-    == (is_set(cup.mask[row], column) and not cups.is_in_circle(diameter, rim_width, column, row))
+    == (is_set(cup.mask[row], column) and not is_in_circle(diameter, rim_width, column, row))
 
-  cups.neighbors_are_in_the_circle(diameter, rim_width, column, row)
-  cups.corners_are_in_the_circle(diameter, rim_width, column, row)
+  neighbors_are_in_the_circle(diameter, rim_width, column, row)
+  corners_are_in_the_circle(diameter, rim_width, column, row)
 }
 
 // The arm is never sent where a rim cell is over an edge, or on a cell whose bit is clear.
