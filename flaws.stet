@@ -46,6 +46,15 @@ pub spec fn is_inside_of(rows: [U128], cup: Cup) -> Bool {
     and every row in 0..rows.size { rows[row] == cells.without(cup.mask[row], cup.rim[row]) }
 }
 
+// Whether each inside cell of a row has the mask on both sides of it.
+spec fn encloses(mask_row: U128, inside_row: U128) -> Bool {
+  every column in 0..row_width {
+    if is_set(inside_row, column) {
+      is_set(mask_row, column - 1) and is_set(mask_row, column + 1)
+    }
+  }
+}
+
 pub fn Inside.new(inside: [U128], cup: Cup, anchor: Column) -> Inside {
   require inside.size == cup.mask.size
   proved require is_inside_of(inside, cup)

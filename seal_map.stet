@@ -24,6 +24,30 @@ pub type SealMap {
   claim has_the_seals(@clearance.rows, @left, @top, @frame, @cup)
   claim has_their_scores(@clearance.rows, @scores, @left, @top, @frame, @cup)
 
+// Whether a cell is set for each seal, and for no other offset.
+spec fn has_the_seals(rows: [U128], left: Int, top: Int, frame: [U128], cup: Cup) -> Bool {
+  every x: Int, y: Int {
+    lies_flat(frame, cup.rim, x, y) == is_set_at(rows, x - left, y - top)
+  }
+}
+
+// Whether each cell that's set is a seal, and has its score.
+spec fn has_their_scores(
+  rows: [U128],
+  scores: [[Int; row_width]],
+  left: Int,
+  top: Int,
+  frame: [U128],
+  cup: Cup,
+) -> Bool {
+  scores.size == rows.size and every row in 0..rows.size, column in 0..row_width {
+    if is_set(rows[row], column) {
+      lies_flat(frame, cup.rim, left + column, top + row)
+        and scores[row][column] == flat_count(frame, cup.mask, left + column, top + row)
+    }
+  }
+}
+
 pub fn SealMap.new(frame: [U128], cup: Cup, seals: [Grasp]) -> SealMap {
   proved require all_seal(frame, cup, seals) and has_every_seal(frame, cup, seals)
   claim result.frame == frame and result.cup == cup and result.clearance.rows.size == frame.size

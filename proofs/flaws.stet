@@ -101,15 +101,6 @@ proof fn counts_flaw_cells(
     == range_list(0, columns).count(column => is_set(flaws, column))
 }
 
-// Whether each inside cell of a row has the mask on both sides of it.
-spec fn encloses(mask_row: U128, inside_row: U128) -> Bool {
-  every column in 0..row_width {
-    if is_set(inside_row, column) {
-      is_set(mask_row, column - 1) and is_set(mask_row, column + 1)
-    }
-  }
-}
-
 // Where the rim seals, the only cells of the mask that don't score are its flaws.
 proof fn flaws_cost_a_point(frame: [U128], cup: Cup, inside: [U128], x: Int, y: Int) {
   require is_inside_of(inside, cup), lies_flat(frame, cup.rim, x, y)

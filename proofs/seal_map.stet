@@ -2,29 +2,6 @@
 
 part of seal_map
 
-spec fn has_the_seals(rows: [U128], left: Int, top: Int, frame: [U128], cup: Cup) -> Bool {
-  every x: Int, y: Int {
-    lies_flat(frame, cup.rim, x, y) == is_set_at(rows, x - left, y - top)
-  }
-}
-
-// Whether each cell that's set is a seal, and has its score.
-spec fn has_their_scores(
-  rows: [U128],
-  scores: [[Int; row_width]],
-  left: Int,
-  top: Int,
-  frame: [U128],
-  cup: Cup,
-) -> Bool {
-  scores.size == rows.size and every row in 0..rows.size, column in 0..row_width {
-    if is_set(rows[row], column) {
-      lies_flat(frame, cup.rim, left + column, top + row)
-        and scores[row][column] == flat_count(frame, cup.mask, left + column, top + row)
-    }
-  }
-}
-
 // The cup can slide just where the map's cells are set.
 proof fn slides_on_the_map(map: SealMap, column: Column, row: Size, way: Way, steps: Int) {
   spec rows = map.clearance.rows
