@@ -89,6 +89,26 @@ pub simd fn scan(frame: [U128], cup: Cup) -> List<Grasp> {
   grasps
 }
 
+// The seals with flaws are kept apart from those with none.
+spec fn is_wanted(search: Search, is_flawed: Bool, index: Int) -> Bool {
+  search.seals(index) and is_flawed == (search.flaws(index) != 0)
+}
+
+// Whether the patches have all the seals of one kind that come before the index `end`, and no
+// others.
+spec fn has_found(found: [Patch], search: Search, is_flawed: Bool, end: Int) -> Bool {
+  is_sound(found, search) and every index: PlaceIndex {
+    offers(found, index) == (index < end and is_wanted(search, is_flawed, index))
+  }
+}
+
+spec fn has_found_above(flawless: [Patch], flawed: [Patch], search: Search, y: Int) -> Bool {
+  opaque
+
+  has_found(flawless, search, false, row_width * y)
+    and has_found(flawed, search, true, row_width * y)
+}
+
 // Adds the seals in one block of rows to those that were found above it.
 inline fn scan_block(
   rim_stencil: [Step],
@@ -134,6 +154,15 @@ inline fn scan_block(
 
   add_flawless(Queue.of(whole, band_y, top), edit flawless, proof_only(search))
   add_flawed(Queue.of(sealed, band_y, top), inside, band, edit flawed)
+}
+
+// Whether a queue has all of its block's seals of one kind, and no others.
+spec fn is_next(seals: Queue, search: Search, is_flawed: Bool) -> Bool {
+  every index: PlaceIndex {
+    if seals.origin() <= index < seals.origin() + row_width * block_height {
+      seals.has(index) == is_wanted(search, is_flawed, index)
+    }
+  }
 }
 
 // Seals with no flaws all score the same, so each half of a row is one patch.

@@ -84,6 +84,24 @@ pub spec fn Inside.can_count(self, patch: Patch, band: Halves) -> Bool {
   patch.band_y == band.top and Int(patch.start) / row_width + @rows.low.size <= band.low.size
 }
 
+// Whether a patch has only seals, which are past all of those in a list.
+pub spec fn comes_next(patch: Patch, parts: [Patch], search: Search) -> Bool {
+  is_sound(parts, search)
+    and (every index: PlaceIndex {
+      if offers(parts, index) { index < patch.origin() }
+    })
+    and every index: PlaceIndex {
+      if patch.has(index) { search.seals(index) }
+    }
+}
+
+// Whether a patch's seals were added to a list, and nothing else was.
+pub spec fn has_gained(parts: [Patch], before: [Patch], patch: Patch, search: Search) -> Bool {
+  is_sound(parts, search) and every index: PlaceIndex {
+    offers(parts, index) == (offers(before, index) or patch.has(index))
+  }
+}
+
 // Counts the flaws of a patch's seals, and adds them to `parts` in patches that have one count
 // each.
 pub inline fn Inside.split_by_flaws(self, patch: Patch, band: Halves, edit parts: List<Patch>) {
@@ -167,6 +185,18 @@ simd fn Inside.split_and_merge(self, patch: Patch, band: Halves, edit parts: Lis
   }
 }
 
+// Whether `rest` has the places of a patch from some point on.
+spec fn is_part_of(rest: Patch, patch: Patch) -> Bool {
+  rest.start == patch.start
+    and rest.band_y == patch.band_y
+    and (every index: PlaceIndex {
+      if rest.has(index) { patch.has(index) }
+    })
+    and every taken: PlaceIndex, index: PlaceIndex {
+      if patch.has(taken) and not rest.has(taken) and rest.has(index) { taken < index }
+    }
+}
+
 // Takes a patch's leftmost seal out of it and counts its flaws, or its whole run if those are
 // alike.
 inline fn Inside.take_first(self, edit patch: Patch, band: Halves) -> Patch {
@@ -204,6 +234,30 @@ inline fn Inside.take_first(self, edit patch: Patch, band: Halves) -> Patch {
   part
 }
 
+// The number of a shape's cells that aren't on flat cells, when its top left corner is at (x, y).
+pub spec fn flaw_count(frame: [U128], shape: [U128], x: Int, y: Int) -> Int {
+  opaque
+
+  flaws_in_rows(frame, shape, x, y, shape.size)
+}
+
+spec fn flaws_in_rows(frame: [U128], shape: [U128], x: Int, y: Int, rows: Int) -> Int {
+  claim 0 <= result <= row_width * max(min(rows, shape.size), 0)
+
+  if rows <= 0 { return 0 }
+  if rows > shape.size { return flaws_in_rows(frame, shape, x, y, rows - 1) }
+  flaws_in_rows(frame, shape, x, y, rows - 1)
+    + flaws_in_row(frame, shape[rows - 1], x, y + rows - 1, row_width)
+}
+
+spec fn flaws_in_row(frame: [U128], shape_row: U128, x: Int, y: Int, columns: Int) -> Int {
+  claim 0 <= result <= max(columns, 0)
+
+  if columns <= 0 { return 0 }
+  flaws_in_row(frame, shape_row, x, y, columns - 1)
+    + Int(is_set(shape_row, columns - 1) and not is_flat(frame, x + columns - 1, y))
+}
+
 // Counts the flaws at column x of the band's row `top`.
 inline fn Inside.flaws_at(self, band: Halves, x: Int, top: Size) -> Size {
   require -row_width < x < row_width
@@ -218,6 +272,21 @@ inline fn Inside.flaws_at(self, band: Halves, x: Int, top: Size) -> Size {
   }
 
   flaws
+}
+
+// The count of flaws, as the code makes it for one half of a shape.
+spec fn flaws_in_words(frame: [U128], shape: [u64], x: Int, y: Int, rows: Int) -> Int {
+  if rows <= 0 or rows > shape.size { return 0 }
+  flaws_in_words(frame, shape, x, y, rows - 1)
+    + flaws_in_word(frame, shape[rows - 1], x, y + rows - 1)
+}
+
+spec fn flaws_in_word(frame: [U128], word: u64, x: Int, y: Int) -> Int {
+  opaque
+
+  // A proof's numbers have no limit, and an importer has to show that `window` is given an Int.
+  flat = if -row_width < x < row_width { cells.window(row_or_blank(frame, y), x).low } else { 0 }
+  (word & ~flat).count_ones()
 }
 
 // Counts the flaws under a shape that's 64 cells wide, at column x of the band's row `top`.

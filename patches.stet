@@ -28,6 +28,69 @@ pub inline fn Patch.new(places: u64, band_y: FrameRow, top: Size, half: Size) ->
   Patch { places, start: u16(row_width * top + 64 * half), band_y, flaws: 0 }
 }
 
+// The index of a patch's bit 0.
+pub spec fn Patch.origin(self) -> Int { row_width * @band_y + @start }
+
+pub spec fn Patch.has(self, index: Int) -> Bool {
+  opaque
+
+  claim if result { @origin() <= index < @origin() + 64 and @places != 0 }
+
+  has_bit(@places, index - @origin())
+}
+
+// Whether each of a patch's places is a seal, which has the number of flaws that the patch says.
+pub spec fn Patch.is_right(self, search: Search) -> Bool {
+  every index: PlaceIndex {
+    if @has(index) { search.seals(index) and search.flaws(index) == @flaws }
+  }
+}
+
+pub spec fn offers(patches: [Patch], index: Int) -> Bool {
+  opaque
+
+  any patch in patches { patch.has(index) }
+}
+
+// Whether all of one patch's places have to be offered before any of another's.
+pub spec fn outranks(a: Patch, b: Patch) -> Bool {
+  opaque
+
+  claim if a.flaws < b.flaws { result }
+
+  every first: PlaceIndex, second: PlaceIndex {
+    if a.has(first) and b.has(second) { a.flaws < b.flaws or a.flaws == b.flaws and first < second }
+  }
+}
+
+pub spec fn is_in_rank(patches: [Patch]) -> Bool {
+  every j in 0..patches.size {
+    every i in 0..j { outranks(patches[i], patches[j]) }
+  }
+}
+
+pub spec fn ties_are_in_order(patches: [Patch]) -> Bool {
+  every j in 0..patches.size {
+    every i in 0..j {
+      if patches[i].flaws == patches[j].flaws { outranks(patches[i], patches[j]) }
+    }
+  }
+}
+
+// Whether the patches are right, and only need a stable sort by their flaws.
+pub spec fn is_sound(patches: [Patch], search: Search) -> Bool {
+  opaque
+
+  ties_are_in_order(patches) and every patch in patches { patch.is_right(search) }
+}
+
+// The bit after the first run of set bits, which is where a carry into that run stops.
+pub spec fn run_end(word: u64) -> Int {
+  claim result <= 64 and (word == 0 or word.trailing_zeros() < result)
+
+  (word +% (word & (0 -% word))).trailing_zeros()
+}
+
 // Splits the first run of set bits from the rest.
 pub inline fn first_run(word: u64) -> (u64, u64) {
   spec start = masks.first_set_bit(word)
@@ -95,6 +158,39 @@ const batch_size = 1024
 // The room that listing one patch takes. It has up to 64 places, and its last run stores 64 numbers
 // however short it is. A patch can begin just before a batch is full, so this much follows a batch.
 const room_for_a_patch = 2 * 64
+
+// The numbers of the places that a patch has among its first `end` bits.
+pub spec fn Patch.numbers(self, end: Int) -> [u16] {
+  require 0 <= end <= 64
+
+  if end == 0 { return [] }
+  if has_bit(@places, end - 1) {
+    @numbers(end - 1) + [u16(@start + end - 1)]
+  } else {
+    @numbers(end - 1)
+  }
+}
+
+spec fn grasp_for(number: u16, anchor: Column, band_y: FrameRow, score: Int) -> Grasp {
+  Grasp { x: Int(number) % row_width - anchor, y: band_y + Int(number) / row_width, score }
+}
+
+spec fn grasps_for(numbers: [u16], anchor: Column, band_y: FrameRow, score: Int) -> [Grasp] {
+  opaque
+
+  claim result.size == numbers.size
+  claim every i in 0..numbers.size { result[i] == grasp_for(numbers[i], anchor, band_y, score) }
+
+  numbers.map(number => grasp_for(number, anchor, band_y, score))
+}
+
+pub spec fn all_grasps(patches: [Patch], anchor: Column, best_score: Int) -> [Grasp] {
+  require 0 <= best_score <= Int.max_value()
+
+  last = patches.last() else return []
+  all_grasps(patches[..patches.size - 1], anchor, best_score)
+    + grasps_for(last.numbers(64), anchor, last.band_y, best_score - last.flaws)
+}
 
 // Returns the patches' grasps, in the same order.
 //

@@ -2,35 +2,6 @@
 
 part of fast
 
-// The seals with flaws are kept apart from those with none.
-spec fn is_wanted(search: Search, is_flawed: Bool, index: Int) -> Bool {
-  search.seals(index) and is_flawed == (search.flaws(index) != 0)
-}
-
-// Whether the patches have all the seals of one kind that come before the index `end`, and no
-// others.
-spec fn has_found(found: [Patch], search: Search, is_flawed: Bool, end: Int) -> Bool {
-  is_sound(found, search) and every index: PlaceIndex {
-    offers(found, index) == (index < end and is_wanted(search, is_flawed, index))
-  }
-}
-
-spec fn has_found_above(flawless: [Patch], flawed: [Patch], search: Search, y: Int) -> Bool {
-  opaque
-
-  has_found(flawless, search, false, row_width * y)
-    and has_found(flawed, search, true, row_width * y)
-}
-
-// Whether a queue has all of its block's seals of one kind, and no others.
-spec fn is_next(seals: Queue, search: Search, is_flawed: Bool) -> Bool {
-  every index: PlaceIndex {
-    if seals.origin() <= index < seals.origin() + row_width * block_height {
-      seals.has(index) == is_wanted(search, is_flawed, index)
-    }
-  }
-}
-
 proof fn stencils_find_seals(
   rim_stencil: [Step],
   inside_stencil: [Step],

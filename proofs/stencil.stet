@@ -1,48 +1,8 @@
-// What a stencil's steps mean. `stencil_of` is proved in terms of the cells that they test, and
-// `keep_flat` in terms of the places that they keep. `passes_where_flat` joins the two.
+// Why a stencil keeps just the places where its shape lies flat. `stencil_of` is proved in terms of
+// the cells that its steps test, and `keep_flat` in terms of the places that they keep.
+// `passes_where_flat` joins the two.
 
 part of stencil
-
-// A cell's position, counted from a place and from the row that the shape's top is on.
-pub spec data Cell { right: Int, down: Int }
-
-// Whether a cell is one of those that make up a stretch, after these steps.
-pub spec fn is_in_stretch(steps: [Step], right: Int, down: Int) -> Bool {
-  last = steps.last() else return false
-  before = steps[..steps.size - 1]
-  match last {
-    :start(row) => right == 0 and down == row
-    :join(row) => right == 0 and down == row or is_in_stretch(before, right, down)
-    :lengthen(more) =>
-      is_in_stretch(before, right, down) or is_in_stretch(before, right - more, down)
-    :keep(_) => is_in_stretch(before, right, down)
-  }
-}
-
-// Whether these steps only keep a place if this cell is flat.
-pub spec fn is_tested(steps: [Step], right: Int, down: Int) -> Bool {
-  last = steps.last() else return false
-  before = steps[..steps.size - 1]
-  is_tested(before, right, down)
-    or last is :keep(distance) and is_in_stretch(before, right - distance, down)
-}
-
-// Whether the steps test all of a shape's cells, and no others.
-pub spec fn is_stencil_of(steps: [Step], shape: [U128], anchor: Int) -> Bool {
-  opaque
-
-  (steps.size == 0 or steps[0] is :start(_)) and every cell: Cell {
-    is_tested(steps, cell.right, cell.down)
-      == is_set(row_or_blank(shape, cell.down), anchor + cell.right)
-  }
-}
-
-// Whether the steps only read rows above this one.
-pub spec fn stays_above(steps: [Step], end: Int) -> Bool {
-  every step in steps {
-    if step is :start(row) | :join(row) { row < end }
-  }
-}
 
 spec fn is_orderly(steps: [Step], shape: [U128]) -> Bool {
   (steps.size == 0 or steps[0] is :start(_)) and stays_above(steps, shape.size)
@@ -63,29 +23,6 @@ spec fn tests_the_same(a: [Step], b: [Step]) -> Bool {
   every cell: Cell {
     is_tested(a, cell.right, cell.down) == is_tested(b, cell.right, cell.down)
   }
-}
-
-// Whether, after these steps, a flat stretch begins at this place when the shape's top is on row y.
-pub spec fn begins_stretch(steps: [Step], frame: [U128], place: Int, y: Int) -> Bool {
-  claim if result { 0 <= place < row_width }
-
-  last = steps.last() else return 0 <= place < row_width
-  before = steps[..steps.size - 1]
-  match last {
-    :start(row) => is_flat(frame, place, y + row)
-    :join(row) => begins_stretch(before, frame, place, y) and is_flat(frame, place, y + row)
-    :lengthen(more) =>
-      begins_stretch(before, frame, place, y) and begins_stretch(before, frame, place + more, y)
-    :keep(_) => begins_stretch(before, frame, place, y)
-  }
-}
-
-// Whether the steps keep this place.
-pub spec fn passes(steps: [Step], frame: [U128], place: Int, y: Int) -> Bool {
-  last = steps.last() else return true
-  before = steps[..steps.size - 1]
-  passes(before, frame, place, y)
-    and if last is :keep(distance) { begins_stretch(before, frame, place + distance, y) }
 }
 
 // This is why `keep_flat` can stop once no place is left.
