@@ -37,7 +37,8 @@ spec fn shows_clear(clear: [U128], map: SealMap, request: Request, kept: [Pick])
     }
 }
 
-pub spec fn is_safe(request: Request, seal: Candidate) -> Bool {
+// Whether a seal is measured rightly, and its margin is at least the tolerance.
+spec fn is_safe(request: Request, seal: Candidate) -> Bool {
   is_measured(request.frame, request.cup, seal) and seal.margin >= request.settings.tolerance
 }
 
