@@ -44,11 +44,12 @@ fn choose_on(take map: SealMap, settings: Settings, failed: [Point], target: Poi
 
   var selection = Selection.new(map, settings, failed, proof_only(request))
   while selection.kept.size < settings.count {
-    invariant selection.request == request
     invariant selection.kept.size <= settings.count and request.begins_with(selection.kept)
     decreases settings.count - selection.kept.size
 
     seal = next_pick(edit selection, target) else break
+
+    // The picks so far begin the answer, and they still do once the next one is added.
     proof pick_rules.can_keep(request, selection.kept, seal.pick())
     selection.keep(seal)
   }

@@ -80,10 +80,8 @@ pub fn Selection.new(
     remove_near(edit clear, i128(spot.x) - map.left, i128(spot.y) - map.top, settings.spacing)
   }
 
-  prove shows_clear(clear, map, request, [])
   var leaders = Heap<Candidate>()
   for row in 0..clear.size {
-    invariant are_leaders(leaders, request)
     invariant every y in map.top..map.top + row { is_led(leaders.items(), request, [], y) }
 
     add_leader(edit leaders, map, clear, row, settings.tolerance, request, proof_only([]))

@@ -22,7 +22,6 @@ pub proof fn is_the_most(frame: [U128], cup: Cup, x: Int, y: Int, way: Way, step
 
   claim most >= 0 and can_slide(frame, cup, x, y, way, steps) == (steps <= most)
 
-  prove can_slide(frame, cup, x, y, way, 0)
   slides_end(frame, cup, x, y, way, most)
 }
 
