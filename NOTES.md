@@ -27,5 +27,4 @@
 - A round cup has the cells whose centers are within its circle. A cell is inside the rim if its
   center is at least `rim_width` from the edge and all eight of its neighbors are cells of the cup.
   Every other cell is rim, and so is the whole cup if the rim reaches the middle.
-- A count, tolerance or spacing that's out of range is refused even if there would be no picks. If
-  several are, the error names the first of them, in that order.
+- A count, tolerance or spacing that's out of range is refused even if there would be no picks.
