@@ -144,17 +144,17 @@ would be without one. To tell whether the target was kept, compare it with the f
 
 **A target makes the arm swerve less often, but doesn't stop it.** One stray cell can break the
 target's seal, lower its score or cut its margin. A larger tolerance drops more targets, since it asks
-for more margin. With the example's carton and cup, and one stray cell in 1,000, the first pick moved
-on 19% of frames at a tolerance of 0, on 30% at 2 and on 47% at 5.
+for more margin. In a trial with the example's carton and cup, one stray cell in 1,000 and no failed
+spots, the first pick still moved on 19% of frames at a tolerance of 0, on 30% at 2 and on 47% at 5.
 
 ## How fast it is
-On one x86-64 core with AVX-512, a scan of 128 rows takes from 0.5 to 16 µs, depending on the scene.
-Choosing five picks takes about 0.2 ms on a typical frame, and 1.5 ms on a wholly flat one of 480
-rows. A target makes no measurable difference to that. [bench/README.md](bench/README.md) has the
-details, and says how to measure your own machine.
+On one x86-64 core with AVX-512, a scan of 128 rows with a round cup of 24 cells across takes from
+0.5 to 16 µs, depending on the scene. Choosing five picks takes about 0.2 ms on a typical frame, and
+1.5 ms on a wholly flat one of 480 rows. A target makes no measurable difference to that.
+[bench/README.md](bench/README.md) has the details, and says how to measure your own machine.
 
-A program that calls `scan` or `choose_picks` proves part of this package again. That adds about half
-a minute to its first `stet prove` or `stet release`.
+A program that calls `scan` or `choose_picks` proves part of this package again. That can add about
+half a minute to its first `stet prove` or `stet release`.
 
 ## What's proved
 Stet's prover has checked that the following hold for every frame and every cup. They're proved of
